@@ -1,0 +1,240 @@
+// The limit order book: the resting orders, and the total quantity at each price.
+import bytes { Bytes }
+import sorted { SortedMap }
+import ./event { Event, Order, OrderId, Price, Quantity, Rejection, Side }
+
+pub const max_orders = 1_000_000
+
+type Orders = Map<OrderId, Order>
+type Totals = SortedMap<Price, Int>
+
+pub data Level { price: Price, quantity: Int }
+
+// The best level on each side, which is none if that side is empty.
+pub data Top { bid: Level?, ask: Level? }
+
+pub type Book { pub readonly orders: Orders, bids: Totals, asks: Totals }
+  // **Never crossed.** Every resting bid is below every resting ask.
+  claim every _, order in @orders { not crosses_any(@orders, order.side, order.price) }
+
+  claim @bids.is_valid() and @asks.is_valid()
+  claim totals_agree(@bids, @orders, :bid) and totals_agree(@asks, @orders, :ask)
+  claim @orders.size <= max_orders
+
+// Only the orders are saved. Loading adds them again, which rebuilds the totals.
+pub Book is Bytes
+
+pub Book is StandIn {
+  fn stand_in(self) -> List<(OrderId, Order)> { @orders.map((id, order) => (id, order)) }
+
+  fn from_stand_in(take orders: List<(OrderId, Order)>) -> Book? {
+    var book = Book.new()
+    for (id, order) in orders {
+      book.apply(:add(id, order)) catch _ { return none }
+    }
+
+    book
+  }
+}
+
+pub fn Book.new() -> Book {
+  Book { orders: Map(), bids: SortedMap.new(), asks: SortedMap.new() }
+}
+
+// ## Reading
+
+pub fn Book.top(self) -> Top {
+  claim is_best(result.bid, @orders, :bid) and is_best(result.ask, @orders, :ask)
+  claim if result.bid is some(bid) and result.ask is some(ask) { bid.price < ask.price }
+
+  Top { bid: best_level(@bids, @orders, :bid), ask: best_level(@asks, @orders, :ask) }
+}
+
+fn best_level(totals: Totals, orders: Orders, side: Side) -> Level? {
+  proved require totals.is_valid() and totals_agree(totals, orders, side)
+  claim is_best(result, orders, side)
+
+  prove every _, order in orders {
+    if order.side == side { totals.has(order.price) }
+  } by {
+    resting_counts_orders(orders, side, order.price)
+  }
+
+  best = try if side is :bid { totals.last() } else { totals.first() }
+  prove totals.get(best.key) == best.value
+  proof resting_counts_orders(orders, side, best.key)
+  Level { price: best.key, quantity: best.value }
+}
+
+// Returns up to `depth` levels of one side, the best first.
+pub fn Book.levels(self, side: Side, depth: Size) -> List<Level> {
+  best_first = match side {
+    :bid => @bids.iter().descending()
+    :ask => @asks.iter()
+  }
+
+  var levels = List<Level>()
+  for (price, quantity) in best_first.pairs() {
+    if levels.size == depth { break }
+    levels.push(Level { price, quantity })
+  }
+
+  levels
+}
+
+// ## Changing
+
+pub fn Book.apply(edit self, event: Event) fails Rejection {
+  // An event is accepted exactly when it makes sense and wouldn't cross a resting order.
+  claim succeeds == is_acceptable(old @orders, event)
+
+  // It changes the order that it names, and no other.
+  claim if succeeds {
+    every id: OrderId {
+      @orders.get(id) == order_after(event, id, (old @orders).get(id))
+    }
+  }
+
+  // A rejected event leaves the book untouched.
+  claim if fails { identical(self, old self) }
+
+  match event {
+    :add(id, order) => {
+      if @orders.has(id) { fail :duplicate_order }
+      if @would_cross(order) { fail :would_cross }
+      if @orders.size >= max_orders { fail :book_full }
+      @insert(id, order)
+    }
+    :modify(id, price, quantity) => {
+      order = Order { side: @order(id).side, price, quantity }
+      if @would_cross(order) { fail :would_cross }
+      @remove(id)
+      @insert(id, order)
+    }
+    :cancel(id) => {
+      if not @orders.has(id) { fail :unknown_order }
+      @remove(id)
+    }
+    :trade(id, quantity) => {
+      order = @order(id)
+      if quantity > order.quantity { fail :overfill }
+      @remove(id)
+      if quantity < order.quantity {
+        @insert(id, Order { ..order, quantity: order.quantity - quantity })
+      }
+    }
+  }
+}
+
+fn Book.order(self, id: OrderId) -> Order fails Rejection {
+  @orders.get(id) else fail :unknown_order
+}
+
+fn Book.would_cross(self, order: Order) -> Bool {
+  claim result == crosses_any(@orders, order.side, order.price)
+
+  top = @top()
+  match order.side {
+    :bid => top.ask is some(best) and order.price >= best.price
+    :ask => top.bid is some(best) and order.price <= best.price
+  }
+}
+
+fn Book.insert(edit self, id: OrderId, order: Order) {
+  proved require not @orders.has(id) and @orders.size < max_orders
+  proved require not crosses_any(@orders, order.side, order.price)
+
+  proof resting_counts_orders(@orders, order.side, order.price)
+  @orders[id] = order
+  match order.side {
+    :bid => change_total(edit @bids, order.price, order.quantity)
+    :ask => change_total(edit @asks, order.price, order.quantity)
+  }
+}
+
+fn Book.remove(edit self, id: OrderId) {
+  proved require @orders.has(id)
+  claim @orders.size == old @orders.size - 1 and not @orders.has(id)
+  claim every other: OrderId {
+    other == id or @orders.get(other) == (old @orders).get(other)
+  }
+
+  order = @orders.swap_remove(id) else panic("the order is in the book")
+  match order.side {
+    :bid => change_total(edit @bids, order.price, -Int(order.quantity))
+    :ask => change_total(edit @asks, order.price, -Int(order.quantity))
+  }
+}
+
+fn change_total(edit totals: Totals, price: Price, change: Int) {
+  total = (totals.get(price) else 0) + change
+  _ = if total == 0 { totals.remove(price) } else { totals.put(price, total) }
+}
+
+// ## The terms of the claims
+
+spec fn is_at(order: Order, side: Side, price: Price) -> Bool {
+  order.side == side and order.price == price
+}
+
+spec fn resting(orders: Orders, side: Side, price: Price) -> Int {
+  orders.values().sum(order => if is_at(order, side, price) { Int(order.quantity) } else { 0 })
+}
+
+// Each price has the total of the orders there, and a price with no orders has no entry.
+spec fn totals_agree(totals: Totals, orders: Orders, side: Side) -> Bool {
+  every price: Price {
+    (totals.get(price) else 0) == resting(orders, side, price) and totals.get(price) != 0
+  }
+}
+
+spec fn is_best(best: Level?, orders: Orders, side: Side) -> Bool {
+  level = best else return every _, order in orders { order.side != side }
+  level.quantity == resting(orders, side, level.price)
+    and (any _, order in orders { is_at(order, side, level.price) })
+    and every _, order in orders {
+      if order.side == side {
+        if side is :bid { order.price <= level.price } else { order.price >= level.price }
+      }
+    }
+}
+
+spec fn crosses_any(orders: Orders, side: Side, price: Price) -> Bool {
+  any _, other in orders {
+    other.side != side and if side is :bid { price >= other.price } else { price <= other.price }
+  }
+}
+
+spec fn is_acceptable(orders: Orders, event: Event) -> Bool {
+  match event {
+    :add(id, order) => {
+      not orders.has(id)
+        and orders.size < max_orders
+        and not crosses_any(orders, order.side, order.price)
+    }
+    :modify(id, price, _) => {
+      orders.get(id) is some(order) and not crosses_any(orders, order.side, price)
+    }
+    :cancel(id) => orders.has(id)
+    :trade(id, quantity) => orders.get(id) is some(order) and quantity <= order.quantity
+  }
+}
+
+spec fn order_after(event: Event, id: OrderId, before: Order?) -> Order? {
+  match event {
+    :add(named, order) if named == id => order
+    :modify(named, price, quantity) if named == id => Order { ..try before, price, quantity }
+    :cancel(named) if named == id => none
+    :trade(named, filled) if named == id => {
+      order = try before
+      if filled >= order.quantity { return none }
+      Order { ..order, quantity: order.quantity - filled }
+    }
+    else => before
+  }
+}
+
+proof fn resting_counts_orders(orders: Orders, side: Side, price: Price) {
+  claim resting(orders, side, price) >= 0
+  claim (resting(orders, side, price) > 0) == any _, order in orders { is_at(order, side, price) }
+}

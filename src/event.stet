@@ -1,0 +1,19 @@
+// What can happen in the market, and why the book may reject it.
+import bytes { Bytes }
+
+pub type OrderId = u64
+pub type Price = u32  // in ticks
+pub type Quantity = u32 where it > 0
+
+pub type Side = bid | ask
+
+pub data Order { side: Side, price: Price, quantity: Quantity }
+pub Order is Bytes
+
+pub type Event =
+  | add(id: OrderId, order: Order)
+  | modify(id: OrderId, price: Price, quantity: Quantity)  // The order stays on its side.
+  | cancel(id: OrderId)
+  | trade(id: OrderId, quantity: Quantity)  // This much of a resting order was filled.
+
+pub type Rejection = would_cross | unknown_order | duplicate_order | overfill | book_full

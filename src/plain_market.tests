@@ -1,0 +1,67 @@
+// A slow, obvious market to compare the real one with, and small events that often collide.
+import ./event { Event, Order, OrderId, Price, Quantity, Rejection, Side }
+
+type Few = u8 where 1 <= it <= 6
+
+pub type SmallEvent =
+  | add(id: Few, side: Side, price: Few, quantity: Few)
+  | modify(id: Few, price: Few, quantity: Few)
+  | cancel(id: Few)
+  | trade(id: Few, quantity: Few)
+
+pub fn SmallEvent.event(self) -> Event {
+  match self {
+    :add(id, side, price, quantity) => :add(id, Order { side, price, quantity })
+    :modify(id, price, quantity) => :modify(id, price, quantity)
+    :cancel(id) => :cancel(id)
+    :trade(id, quantity) => :trade(id, quantity)
+  }
+}
+
+pub fn add(id: OrderId, side: Side, price: Price, quantity: Quantity) -> Event {
+  :add(id, Order { side, price, quantity })
+}
+
+pub data PlainBook { orders: List<(OrderId, Order)> = [] }
+
+// Makes the change on a copy, and keeps that unless it's crossed.
+pub fn PlainBook.apply(edit self, event: Event) -> Rejection? {
+  id = match event {
+    :add(id, _) | :modify(id, _, _) | :cancel(id) | :trade(id, _) => id
+  }
+
+  var orders = @orders.filter(entry => entry.0 != id)
+  match (event, @orders.first_where(entry => entry.0 == id).map(entry => entry.1)) {
+    (:add(_, order), none) => orders.push((id, order))
+    (:add(_, _), some(_)) => return :duplicate_order
+    (_, none) => return :unknown_order
+    (:modify(_, price, quantity), some(was)) => orders.push((id, Order { ..was, price, quantity }))
+    (:cancel(_), some(_)) => {}
+    (:trade(_, filled), some(was)) => {
+      left = Int(was.quantity) - filled
+      if left < 0 { return :overfill }
+      if left > 0 { orders.push((id, Order { ..was, quantity: u32(left) })) }
+    }
+  }
+
+  after = PlainBook { orders }
+  if after.best(:bid) is some(bid) and after.best(:ask) is some(ask) and bid.0 >= ask.0 {
+    return :would_cross
+  }
+
+  @orders = after.orders
+  none
+}
+
+// Returns each price and its total quantity, the best first.
+pub fn PlainBook.levels(self, side: Side) -> List<(Int, Int)> {
+  orders = @orders.map(entry => entry.1).filter(order => order.side == side)
+  var prices = orders.map(order => Int(order.price)).sorted()
+  prices.dedup()
+  if side is :bid { prices.reverse() }
+  prices.map(price => {
+    (price, orders.filter(order => order.price == price).sum(order => Int(order.quantity)))
+  })
+}
+
+pub fn PlainBook.best(self, side: Side) -> (Int, Int)? { @levels(side).first().map(level => level) }
