@@ -17,3 +17,6 @@ pub type Event =
   | trade(id: OrderId, quantity: Quantity)  // This much of a resting order was filled.
 
 pub type Rejection = would_cross | unknown_order | duplicate_order | overfill | book_full
+
+// The feed numbers its messages 1, 2, 3 and so on, for the whole life of the saved data.
+pub data Message { sequence: u64, event: Event }

@@ -1,0 +1,86 @@
+// The feed's binary format. README.md has the layout, in which every number is big-endian.
+must not panic
+
+import ./event { Event, Message, Order, Quantity, Side }
+
+// A frame's first byte gives its kind, and so its size. None of these can begin HTTP, TLS or STUN,
+// so a web page can't make a browser send events.
+table Kind | code: u8 | size: Size {
+  add      | 1        | 26
+  modify   | 2        | 25
+  cancel   | 3        | 17
+  trade    | 4        | 21
+}
+
+fn kind_of(code: u8) -> Kind? {
+  Kind.all.first_where(kind => kind.code == code).map(kind => kind)
+}
+
+// Returns the size of a frame that begins with this byte, or none if no frame does.
+pub fn frame_size(first_byte: u8) -> Size? { kind_of(first_byte)?.size }
+
+pub fn encode(message: Message) -> List<u8> {
+  match message.event {
+    :add(id, order) => {
+      var frame = header(:add, message.sequence, id)
+      frame.push(if order.side is :bid { 0 } else { 1 })
+      frame.put_be32(order.price)
+      frame.put_be32(order.quantity)
+      frame
+    }
+    :modify(id, price, quantity) => {
+      var frame = header(:modify, message.sequence, id)
+      frame.put_be32(price)
+      frame.put_be32(quantity)
+      frame
+    }
+    :cancel(id) => header(:cancel, message.sequence, id)
+    :trade(id, quantity) => {
+      var frame = header(:trade, message.sequence, id)
+      frame.put_be32(quantity)
+      frame
+    }
+  }
+}
+
+fn header(kind: Kind, sequence: u64, id: u64) -> List<u8> {
+  var frame: List<u8> = [kind.code]
+  frame.put_be64(sequence)
+  frame.put_be64(id)
+  frame
+}
+
+// Returns none unless `frame` is exactly one well-formed message.
+pub fn decode(frame: [u8]) -> Message? {
+  kind = try kind_of(try frame.first())
+  if frame.size != kind.size { return none }
+  id = try frame.be64(9)
+  event: Event = match kind {
+    :add => {
+      side = try side_at(frame, 17)
+      :add(id, Order { side, price: try frame.be32(18), quantity: try quantity_at(frame, 22) })
+    }
+    :modify => :modify(id, try frame.be32(17), try quantity_at(frame, 21))
+    :cancel => :cancel(id)
+    :trade => :trade(id, try quantity_at(frame, 17))
+  }
+
+  Message { sequence: try frame.be64(1), event }
+}
+
+fn side_at(frame: [u8], at: Size) -> Side? {
+  match try frame.get(at) {
+    0 => :bid
+    1 => :ask
+    else => none
+  }
+}
+
+fn quantity_at(frame: [u8], at: Size) -> Quantity? { Quantity.of(try frame.be32(at)) }
+
+// **Round trip.** Decoding an encoded message gives back the same message, and the first byte tells
+// a reader exactly where that message ends.
+pub proof fn messages_read_back(message: Message) {
+  claim decode(encode(message)) == message
+  claim frame_size(encode(message)[0]) == encode(message).size
+}
