@@ -3,11 +3,11 @@ import json
 import ./state { Call, Report }
 
 const max_line_size = 256
+const default_depth = 10
+
+type Depth = Int where 1 <= it <= 10_000  // This keeps a reply under a megabyte.
 
 pub type Request = call(Call) | malformed | incomplete
-
-pub const malformed_reply = "\{\"error\":\"bad_request\"}\n"
-pub const unavailable_reply = "\{\"error\":\"unavailable\"}\n"
 
 // Returns true if `take_request` wouldn't have to wait for more input.
 pub fn has_request(input: [u8]) -> Bool { input.has('\n') or input.size > max_line_size }
@@ -24,6 +24,8 @@ pub fn take_request(edit input: List<u8>) -> Request {
 
 fn parse(line: [u8]) -> Call? {
   match (try line.utf8()).words().list() {
+    ["book"] => :look_up(:book(default_depth))
+    ["book", depth] => :look_up(:book(try Depth.of(try depth.parse_digits(10))))
     ["model"] => :look_up(:model)
     ["pause"] => :execute(:pause)
     ["resume"] => :execute(:resume)
@@ -31,4 +33,8 @@ fn parse(line: [u8]) -> Call? {
   }
 }
 
-pub fn encode_report(report: Report) -> Text { "{json.encode(report)}\n" }
+pub fn encode_report(report: Report) -> List<u8> { concat([json.encode(report), "\n"]) }
+
+pub fn encode_error(word: Str) -> List<u8> {
+  concat([json.object().put("error", word).finish(), "\n"])
+}

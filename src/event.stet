@@ -20,3 +20,4 @@ pub type Rejection = would_cross | unknown_order | duplicate_order | overfill | 
 
 // The feed numbers its messages 1, 2, 3 and so on, for the whole life of the saved data.
 pub data Message { sequence: u64, event: Event }
+pub Message is Bytes

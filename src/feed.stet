@@ -1,7 +1,7 @@
 // The feed's binary format. README.md has the layout, in which every number is big-endian.
 must not panic
 
-import ./event { Event, Message, Order, Quantity, Side }
+import ./event { Event, Message, Order, Quantity, Rejection, Side }
 
 // A frame's first byte gives its kind, and so its size. None of these can begin HTTP, TLS or STUN,
 // so a web page can't make a browser send events.
@@ -83,4 +83,51 @@ fn quantity_at(frame: [u8], at: Size) -> Quantity? { Quantity.of(try frame.be32(
 pub proof fn messages_read_back(message: Message) {
   claim decode(encode(message)) == message
   claim frame_size(encode(message)[0]) == encode(message).size
+}
+
+// Returns true unless `input` is empty, or is the start of a frame whose rest is still to come.
+pub fn has_frame(input: [u8]) -> Bool {
+  first_byte = input.first() else return false
+  size = frame_size(first_byte) else return true
+  size <= input.size
+}
+
+// Removes the whole messages from the front of `input`, up to the first malformed one. So if
+// `has_frame(input)` is still true afterward, that frame is malformed.
+pub fn take_messages(edit input: List<u8>) -> List<Message> {
+  var messages = List<Message>(), at: Size = 0
+  while input.get(at) is some(first_byte)
+      and frame_size(first_byte) is some(size)
+      and input.slice(at, at + size) is some(frame)
+      and decode(frame) is some(message) {
+    messages.push(message)
+    at += size
+  }
+
+  input.remove_range(0, at)
+  messages
+}
+
+// ## Acknowledgments
+
+pub type Status = accepted | rejected(Rejection) | duplicate | gap | unavailable | malformed
+
+table status_code(status: Status) -> u8 {
+  :accepted                   => 0
+  :rejected(:would_cross)     => 1
+  :rejected(:unknown_order)   => 2
+  :rejected(:duplicate_order) => 3
+  :rejected(:overfill)        => 4
+  :rejected(:book_full)       => 5
+  :duplicate                  => 6
+  :gap                        => 7
+  :unavailable                => 8
+  :malformed                  => 9
+}
+
+// Every message up to `last_saved` is on disk. It's 0 if the engine didn't say how far it has got.
+pub fn encode_ack(status: Status, last_saved: u64) -> List<u8> {
+  var ack: List<u8> = [status_code(status)]
+  ack.put_be64(last_saved)
+  ack
 }

@@ -1,4 +1,4 @@
-// ofi --client-port N [--data DIR]
+// ofi --feed-port N --client-port N [--data DIR]
 //
 // An order-flow imbalance predictor. README.md describes its protocols.
 import cli
@@ -7,18 +7,20 @@ import serving
 import system
 import server/state_machine
 import ./serve
-import ./state { Engine, State }
+import ./state { Engine }
 
 data Options is cli.Cli {
+  feed_port: net.Port,    // where the feed connects, on this machine
   client_port: net.Port,  // where clients connect, on this machine
   data: cli.File?,        // the folder for the book and the weights (data by default)
 }
 
 fn listen_and_serve(options: Options) {
   _serving = serving.begin()
+  feed = net.listen("127.0.0.1", options.feed_port)
   clients = net.listen("127.0.0.1", options.client_port)
   Console.line("ready")
-  serve.run(clients.id())
+  serve.run(serve.Listeners { feed: feed.id(), clients: clients.id() })
 }
 
 // The exit code is 2 for a bad option, 3 if the data is in use, 4 if it's damaged, and 1 for any
@@ -27,14 +29,5 @@ fn main() {
   system.private_file_modes()  // so that this machine's other users can't read what it saves
   options = cli.read<Options>("ofi")
   folder: Path = options.data?.path() else "data"
-  with Engine = state_machine.new() {
-    state_machine.run(
-      Engine,
-      folder,
-      State.new,
-      execute: State.execute,
-      look_up: State.look_up,
-      serve: () => listen_and_serve(options),
-    )
-  }
+  with Engine = state_machine.new() { state.run_engine(folder, () => listen_and_serve(options)) }
 }

@@ -4,7 +4,7 @@ import server/scenarios { checkpoint, power_loss, send_sigterm, start, write_byt
 with scenarios
 
 fn with_server(scenario: fn()) {
-  scenarios.run(main, settings: ["--client-port", "8090"], scenario)
+  scenarios.run(main, settings: ["--feed-port", "7001", "--client-port", "8090"], scenario)
 }
 
 // Sends a request on the named connection, which stays open, and returns the reply.
@@ -14,13 +14,13 @@ fn ask(connection: Str, request: Str) -> Text {
 
 test "a pause survives a power failure" {
   with_server(() => {
-    expect ask("before", "model") == `{"is_training":true}`
-    expect ask("before", "pause") == `{"is_training":false}`
+    expect ask("before", "model") == `{"type":"model","sequence":0,"is_training":true}`
+    expect ask("before", "pause") == `{"type":"model","sequence":0,"is_training":false}`
 
     power_loss()
     start([])
-    expect ask("after", "model") == `{"is_training":false}`
-    expect ask("after", "resume") == `{"is_training":true}`
+    expect ask("after", "model") == `{"type":"model","sequence":0,"is_training":false}`
+    expect ask("after", "resume") == `{"type":"model","sequence":0,"is_training":true}`
   })
 }
 
@@ -33,8 +33,8 @@ test "requests that are sent together are answered in order" {
 
 test "a line that isn't a request closes the connection, and the lines after it aren't run" {
   with_server(() => {
-    for line in ["POST / HTTP/1.1", "", "pause now", "pause".pad_end(257)] {
-      reply = write_bytes("stranger {line.size}", "{line}\npause\n", 1s)
+    for line in ["POST / HTTP/1.1", "", "pause now", "book 0", "book 10001", "pause".pad_end(257)] {
+      reply = write_bytes("stranger {line.trim()}", "{line}\npause\n", 1s)
       expect reply.bytes() == "\{\"error\":\"bad_request\"}\n"
       expect reply.is_closed()
     }

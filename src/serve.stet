@@ -4,22 +4,25 @@ import conns { Conns }
 import net
 import tasks
 import server/state_machine
-import ./session { Ending, Session }
+import ./session { Ending, Role, Session }
 import ./state { Call, Engine }
 
-const max_clients = 200
+// Each port has its own places, so clients can't shut the feed out.
+const max_sessions_per_port = 200
 const engine_timeout = 30s
 const shutdown_timeout = 3s  // How long peers have to read their last replies.
 
 const limits = conns.Limits {
   max_unsent_bytes: 1 << 20,
-  max_connections: max_clients,
+  max_connections: 2 * max_sessions_per_port,
   idle_timeout: 1h,
   write_timeout: 60s,
 }
 
+pub data Listeners { feed: net.ConnId, clients: net.ConnId }
+
 type Server {
-  listener: net.ConnId,
+  listeners: Listeners,
   sockets: Conns<Int>,
   sessions: Map<Int, Session> = Map(),
   next_key: Int = 0,
@@ -29,8 +32,8 @@ type Server {
 data Turn { key: Int, start: Size, end: Size, ending: Ending? }
 
 // Serves until SIGTERM or SIGINT, and then finishes the round that has begun.
-pub fn run(listener: net.ConnId) {
-  var server = Server { listener, sockets: Conns<Int>.new(limits) }
+pub fn run(listeners: Listeners) {
+  var server = Server { listeners, sockets: Conns<Int>.new(limits) }
   tasks.cancel_when(
     () => {
       while not tasks.is_canceled() {
@@ -45,10 +48,11 @@ pub fn run(listener: net.ConnId) {
 
 fn Server.wait_for_work(edit self) {
   timeout = if @sessions.any((_, session) => session.has_batch()) { 0s } else { forever }
-  tasks.limit_waits(timeout, () => @sockets.wait_and_accept([@listener]))
+  tasks.limit_waits(timeout, () => @sockets.wait_and_accept([@listeners.feed, @listeners.clients]))
   while @sockets.next() is some(event) {
     match take event {
-      :accepted(socket, _) => @admit(socket)
+      :accepted(socket, from) =>
+        @admit(socket, if from == @listeners.feed { :feed } else { :client })
       :data(key, bytes) => @session(key).receive(bytes)
       :read_closed(key) => @session(key).end_input()
       :writable(key) => @send_replies(key)
@@ -57,8 +61,10 @@ fn Server.wait_for_work(edit self) {
   }
 }
 
-fn Server.admit(edit self, take socket: net.Conn) {
-  if @sockets.add(@next_key, socket) { @sessions[@next_key] = Session.new() }
+// A connection that there's no place for is closed.
+fn Server.admit(edit self, take socket: net.Conn, role: Role) {
+  if @sessions.count((_, session) => session.role == role) >= max_sessions_per_port { return }
+  if @sockets.add(@next_key, socket) { @sessions[@next_key] = Session.new(role) }
   @next_key += 1
 }
 

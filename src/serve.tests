@@ -1,0 +1,119 @@
+// Scripted peers talk to the loop and the real engine, on a simulated network and disk.
+import fake_net
+import system { FakeDisk }
+import test_peers { Client, Step, with_peers }
+import ./event { Event, Message }
+import ./feed
+import ./plain_market { add }
+
+with fake_net, Fs, Disk, FileInfo, FileControl = FakeDisk.new()
+
+const feed_port = 7001
+const client_port = 7002
+
+fn run_server() {
+  with Engine = state_machine.new() {
+    state.run_engine("data", () => {
+      feeds = net.listen("127.0.0.1", feed_port)
+      clients = net.listen("127.0.0.1", client_port)
+      run(Listeners { feed: feeds.id(), clients: clients.id() })
+    }) catch e {
+      panic("the server failed: {e}")
+    }
+  }
+}
+
+// All that one peer received.
+data Heard { bytes: List<u8> = [], was_closed: Bool = false }
+
+// Returns the status and the number in each acknowledgment.
+fn Heard.acks(self) -> List<(Int, Int)> {
+  @bytes.chunks(9).map(ack => (Int(ack[0]), Int(ack.be64(1) else panic("half an ack"))))
+}
+
+fn Heard.lines(self) -> List<Text> { @bytes.utf8_lossy().lines().map(line => copy line) }
+
+fn play(peers: [Client]) -> List<Heard> {
+  var heard = peers.map(_ => Heard {})
+  outcome = with_peers(30s, [], peers, (event, received) => {
+    edit peer = heard[peers.find_where(peer => peer.name == event.peer) else panic("no such peer")]
+    peer.bytes.extend(received)
+    received.clear()
+    if event.kind is :ended | :reset { peer.was_closed = true }
+    []
+  }, run_server)
+
+  expect outcome.unfinished_steps.is_empty()
+  heard
+}
+
+fn peer(name: Str, port: Int, at_ms: Int, steps: [Step]) -> Client {
+  Client { name, steps: [Step { after_ms: at_ms, action: :dial(port) }] + steps }
+}
+
+fn send(bytes: [u8]) -> Step { Step { after_ms: 10, action: :send(bytes) } }
+
+fn frame(sequence: u64, event: Event) -> List<u8> { feed.encode(Message { sequence, event }) }
+
+fn frames(events: [Event]) -> List<u8> {
+  List.filled_by(events.size, i => frame(u64(i + 1), events[i])).join([])
+}
+
+// A client that reads the book once the other peers are done.
+fn reader() -> Client { peer("reader", client_port, 20_000, [send("book\n")]) }
+
+const one_bid = `{"type":"book","sequence":1,"bids":[{"price":99,"quantity":5}],"asks":[]}`
+
+test "each rejection has its own status, and leaves the book as it was" {
+  events: List<Event> = [
+    add(1, :bid, 99, 5),
+    add(2, :ask, 101, 7),
+    add(3, :bid, 101, 1),
+    add(3, :ask, 98, 1),
+    :modify(1, 102, 5),
+    :cancel(3),
+    add(1, :bid, 90, 1),
+    :trade(2, 8),
+    :trade(2, 3),
+  ]
+  heard = play([peer("feed", feed_port, 100, [send(frames(events))]), reader()])
+  expect heard[0].acks() == [(0, 1), (0, 2), (1, 3), (1, 4), (1, 5), (2, 6), (3, 7), (4, 8), (0, 9)]
+  expect not heard[0].was_closed
+  expect heard[1].lines() == [
+    `{"type":"book","sequence":9,"bids":[{"price":99,"quantity":5}],"asks":[{"price":101,"quantity":4}]}`,
+  ]
+}
+
+test "a message may arrive a byte at a time" {
+  steps = frames([add(1, :bid, 99, 5)]).map(byte => send([byte]))
+  heard = play([peer("feed", feed_port, 100, steps), reader()])
+  expect heard[0].acks() == [(0, 1)] and heard[1].lines() == [one_bid]
+}
+
+test "a duplicate or a gap changes nothing, and says where to resume" {
+  steps =
+    [1, 1, 3, 0, u64.max_value()].map(sequence => send(frame(sequence, add(sequence, :bid, 99, 5))))
+  heard = play([peer("feed", feed_port, 100, steps), reader()])
+  expect heard[0].acks() == [(0, 1), (6, 1), (7, 1), (6, 1), (7, 1)]
+  expect heard[1].lines() == [one_bid]
+}
+
+test "a malformed message closes the feed, after the messages before it are acknowledged" {
+  var bad = frame(2, add(2, :ask, 101, 1))
+
+  // the kind, side or quantity
+  (at, byte) = each<(Int, u8)>((0, 0), (0, 5), (0, 'P'), (17, 2), (25, 0))
+  bad[at] = byte
+  input = frame(1, add(1, :bid, 99, 5)) + bad + frame(2, :cancel(1))
+  heard = play([peer("feed", feed_port, 100, [send(input)]), reader()])
+  expect heard[0].acks() == [(0, 1), (9, 0)] and heard[0].was_closed
+  expect heard[1].lines() == [one_bid]
+}
+
+test "a message that's cut off isn't applied" {
+  input = frames([add(1, :bid, 99, 5), :cancel(1)])
+  steps = [send(input[..input.size - 1]), Step { action: :shutdown }]
+  heard = play([peer("feed", feed_port, 100, steps), reader()])
+  expect heard[0].acks() == [(0, 1), (9, 0)] and heard[0].was_closed
+  expect heard[1].lines() == [one_bid]
+}
