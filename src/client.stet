@@ -26,6 +26,7 @@ fn parse(line: [u8]) -> Call? {
   match (try line.utf8()).words().list() {
     ["book"] => :look_up(:book(default_depth))
     ["book", depth] => :look_up(:book(try Depth.of(try depth.parse_digits(10))))
+    ["imbalances"] => :look_up(:imbalances)
     ["model"] => :look_up(:model)
     ["pause"] => :execute(:pause)
     ["resume"] => :execute(:resume)

@@ -1,4 +1,5 @@
 // A slow, obvious market to compare the real one with, and small events that often collide.
+import random
 import ./event { Event, Order, OrderId, Price, Quantity, Rejection, Side }
 
 type Few = u8 where 1 <= it <= 6
@@ -65,3 +66,34 @@ pub fn PlainBook.levels(self, side: Side) -> List<(Int, Int)> {
 }
 
 pub fn PlainBook.best(self, side: Side) -> (Int, Int)? { @levels(side).first().map(level => level) }
+
+// The paper's formula. An empty side has no quantity, at a price that's worse than any other.
+pub fn plain_contribution(before: PlainBook, after: PlainBook) -> Int {
+  (old_bid, old_bid_size) = before.best(:bid) else (-1, 0)
+  (bid, bid_size) = after.best(:bid) else (-1, 0)
+  (old_ask, old_ask_size) = before.best(:ask) else (1 << 40, 0)
+  (ask, ask_size) = after.best(:ask) else (1 << 40, 0)
+  var total = 0
+  if bid >= old_bid { total += bid_size }
+  if bid <= old_bid { total -= old_bid_size }
+  if ask <= old_ask { total -= ask_size }
+  if ask >= old_ask { total += old_ask_size }
+  total
+}
+
+// Random events among a dozen orders. About half of them are accepted.
+pub fn random_events(seed: u64, count: Size) -> List<Event> {
+  var rng = random.new(seed)
+  List.filled_by(count, _ => {
+    id = u64(rng.below(12))
+    side: Side = if id % 2 == 0 { :bid } else { :ask }
+    price = u32(rng.below(6) + if side is :bid { 96 } else { 100 })
+    quantity = u32(1 + rng.below(9))
+    match rng.below(6) {
+      0 | 1 => add(id, side, price, quantity)
+      2 | 3 => :modify(id, price, quantity)
+      4 => :trade(id, quantity)
+      else => :cancel(id)
+    }
+  })
+}

@@ -117,3 +117,14 @@ test "a message that's cut off isn't applied" {
   expect heard[0].acks() == [(0, 1), (9, 0)] and heard[0].was_closed
   expect heard[1].lines() == [one_bid]
 }
+
+test "a client reads the imbalances, which leave out rejected events" {
+  events = [add(1, :bid, 99, 5), add(2, :ask, 101, 7), add(3, :bid, 101, 50)]
+  heard = play([
+    peer("feed", feed_port, 100, [send(frames(events))]),
+    peer("client", client_port, 1000, [send("imbalances\n")]),
+  ])
+  windows = [10, 100, 1000].map(length => "\{\"length\":{length},\"events\":2,\"imbalance\":-2}")
+  expect heard[1].lines()
+    == [`{"type":"imbalances","sequence":3,"windows":[` + windows.join(",") + "]}"]
+}

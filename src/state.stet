@@ -6,6 +6,7 @@ import json { Json }
 import server/state_machine
 import ./book { Book, Level }
 import ./event { Message, Rejection }
+import ./flow { Window }
 
 pub shared port Engine = state_machine.Machine<State, Command, Query, Answer, OutOfSequence, Report>
 
@@ -15,12 +16,15 @@ pub type Reply = state_machine.Reply<Answer, OutOfSequence, Report>
 pub type State {
   sequence: u64 = 0,  // The number of the last message that was accepted or rejected.
   book: Book,
+  windows: [Window; 3],
   is_training: Bool = true,
 }
 
 pub State is Bytes
 
-fn State.new() -> State { State { book: Book.new() } }
+fn State.new() -> State {
+  State { book: Book.new(), windows: [Window.new(10), Window.new(100), Window.new(1000)] }
+}
 
 // Loads what's saved in `folder`, and runs the Engine for as long as `serve` runs.
 pub fn run_engine(folder: Path, serve: concurrent fn() fails error.Error) {
@@ -77,21 +81,33 @@ fn State.handle(edit self, message: Message) -> Rejection? fails OutOfSequence {
     identical(self, State { ..old self, sequence: message.sequence })
   }
 
+  // An accepted event enters every window, with what it did to the best levels.
+  claim if succeeds and result is none {
+    every i in 0..@windows.size {
+      flow.has_rolled(old @windows[i], @windows[i], flow.contribution(old @book.top(), @book.top()))
+    }
+  }
+
   @check_sequence(message)
   @sequence = message.sequence
+  before = @book.top()
   @book.apply(message.event) catch rejection { return rejection }
+  contribution = flow.contribution(before, @book.top())
+  for edit window in @windows { window.push(contribution) }
   none
 }
 
 // ## Queries
 
-pub type Query = book(depth: Size) | model
+pub type Query = book(depth: Size) | imbalances | model
 
 // Each report says which message it's as of, so that a client can line them up.
-pub type Report = book(BookReport) | model(ModelReport)
+pub type Report = book(BookReport) | imbalances(ImbalancesReport) | model(ModelReport)
 pub Report is Json { tag = :member("type") }
 
 pub data BookReport { sequence: u64, bids: List<Level>, asks: List<Level> }
+pub data ImbalancesReport { sequence: u64, windows: List<WindowReport> }
+pub data WindowReport { length: Int, events: Size, imbalance: Int }
 pub data ModelReport { sequence: u64, is_training: Bool }
 
 fn State.look_up(self, query: Query) -> Report {
@@ -103,6 +119,15 @@ fn State.look_up(self, query: Query) -> Report {
         bids: @book.levels(:bid, depth),
         asks: @book.levels(:ask, depth),
       })
+    }
+    :imbalances => {
+      windows = @windows.map(window => WindowReport {
+        length: window.length,
+        events: window.contributions.size,
+        imbalance: window.imbalance,
+      })
+
+      :imbalances(ImbalancesReport { sequence, windows })
     }
     :model => :model(ModelReport { sequence, is_training: @is_training })
   }
