@@ -13,6 +13,11 @@ pub data Level { price: Price, quantity: Int }
 // The best level on each side, which is none if that side is empty.
 pub data Top { bid: Level?, ask: Level? }
 
+// It's a whole number of half ticks, so the float is exact.
+pub fn Top.mid(self) -> F64? { F64(Int((try @bid).price) + (try @ask).price) / 2.0 }
+
+pub fn Top.depth(self) -> Int? { (try @bid).quantity + (try @ask).quantity }
+
 pub type Book { pub readonly orders: Orders, bids: Totals, asks: Totals }
   // **Never crossed.** Every resting bid is below every resting ask.
   claim every _, order in @orders { not crosses_any(@orders, order.side, order.price) }

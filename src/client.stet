@@ -27,9 +27,11 @@ fn parse(line: [u8]) -> Call? {
     ["book"] => :look_up(:book(default_depth))
     ["book", depth] => :look_up(:book(try Depth.of(try depth.parse_digits(10))))
     ["imbalances"] => :look_up(:imbalances)
+    ["prediction"] => :look_up(:prediction)
     ["model"] => :look_up(:model)
     ["pause"] => :execute(:pause)
     ["resume"] => :execute(:resume)
+    ["reset"] => :execute(:reset)
     else => none
   }
 }

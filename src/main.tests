@@ -12,15 +12,21 @@ fn ask(connection: Str, request: Str) -> Text {
   write_bytes(connection, "{request}\n", 10s).bytes().utf8_lossy().trim_end()
 }
 
+fn untrained(is_training: Bool) -> Text {
+  `{"type":"model","sequence":0,"is_training":`
+    + "{is_training}"
+    + `,"moves_learned":0,"weights":{"bias":0,"windows":[0,0,0]}}`
+}
+
 test "a pause survives a power failure" {
   with_server(() => {
-    expect ask("before", "model") == `{"type":"model","sequence":0,"is_training":true}`
-    expect ask("before", "pause") == `{"type":"model","sequence":0,"is_training":false}`
+    expect ask("before", "model") == untrained(true)
+    expect ask("before", "pause") == untrained(false)
 
     power_loss()
     start([])
-    expect ask("after", "model") == `{"type":"model","sequence":0,"is_training":false}`
-    expect ask("after", "resume") == `{"type":"model","sequence":0,"is_training":true}`
+    expect ask("after", "model") == untrained(false)
+    expect ask("after", "resume") == untrained(true)
   })
 }
 

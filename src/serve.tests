@@ -1,5 +1,6 @@
 // Scripted peers talk to the loop and the real engine, on a simulated network and disk.
 import fake_net
+import json
 import system { FakeDisk }
 import test_peers { Client, Step, with_peers }
 import ./event { Event, Message }
@@ -127,4 +128,25 @@ test "a client reads the imbalances, which leave out rejected events" {
   windows = [10, 100, 1000].map(length => "\{\"length\":{length},\"events\":2,\"imbalance\":-2}")
   expect heard[1].lines()
     == [`{"type":"imbalances","sequence":3,"windows":[` + windows.join(",") + "]}"]
+}
+
+test "a client sees the prediction appear, learn from a move and reset" {
+  heard = play([
+    peer("feed", feed_port, 200, [
+      send(frames([add(1, :bid, 99, 6), add(2, :ask, 101, 2), :modify(2, 103, 2)])),
+    ]),
+    peer("early", client_port, 100, [send("prediction\n")]),
+    peer("late", client_port, 1000, [send("model\nprediction\nreset\nprediction\n")]),
+  ])
+  expect heard[1].lines()
+    == [`{"type":"prediction","sequence":0,"mid":null,"next_change":null,"features":null}`]
+
+  // Before the move of one tick, each imbalance was 4 and the depth was 8. Now each imbalance is 6.
+  replies = heard[2].lines().map(line => json.parse(line))
+  expect replies[0].at("weights").at("bias").float() == 0.01
+  expect replies[0].at("weights").at("windows").item(2).float() == 0.01 * (4.0 / 12.0)
+  expect replies[1].at("mid").float() == 101.0
+  expect (replies[1].at("next_change").float() - 0.01 * (1.0 + 6.0 / 14.0)).abs() < 1e-15
+  expect replies[2].at("moves_learned").int() == 0
+  expect replies[3].at("next_change").float() == 0.0 and replies[3].at("mid").float() == 101.0
 }

@@ -1,12 +1,14 @@
 // Everything that's saved, and the commands and queries that the engine runs on it. A restart runs
 // the logged commands again, so they must depend only on the State.
+import arrays
 import bytes { Bytes }
 import error
 import json { Json }
 import server/state_machine
-import ./book { Book, Level }
+import ./book { Book, Level, Top }
 import ./event { Message, Rejection }
 import ./flow { Window }
+import ./model { Model, Vector }
 
 pub shared port Engine = state_machine.Machine<State, Command, Query, Answer, OutOfSequence, Report>
 
@@ -17,13 +19,17 @@ pub type State {
   sequence: u64 = 0,  // The number of the last message that was accepted or rejected.
   book: Book,
   windows: [Window; 3],
-  is_training: Bool = true,
+  model: Model,
 }
 
 pub State is Bytes
 
 fn State.new() -> State {
-  State { book: Book.new(), windows: [Window.new(10), Window.new(100), Window.new(1000)] }
+  State {
+    book: Book.new(),
+    windows: [Window.new(10), Window.new(100), Window.new(1000)],
+    model: Model.new(),
+  }
 }
 
 // Loads what's saved in `folder`, and runs the Engine for as long as `serve` runs.
@@ -41,7 +47,7 @@ pub fn run_engine(folder: Path, serve: concurrent fn() fails error.Error) {
 
 // ## Commands
 
-pub type Command = feed(Message) | pause | resume
+pub type Command = feed(Message) | pause | resume | reset
 pub Command is Bytes
 
 pub type Answer = handled(sequence: u64, rejection: Rejection?) | report(Report)
@@ -52,8 +58,9 @@ pub type OutOfSequence = duplicate(last: u64) | gap(last: u64)
 fn State.execute(edit self, command: Command) -> Answer fails OutOfSequence {
   match command {
     :feed(message) => return :handled(message.sequence, @handle(message))
-    :pause => @is_training = false
-    :resume => @is_training = true
+    :pause => @model.set_training(false)
+    :resume => @model.set_training(true)
+    :reset => @model.reset()
   }
 
   :report(@look_up(:model))
@@ -88,27 +95,50 @@ fn State.handle(edit self, message: Message) -> Rejection? fails OutOfSequence {
     }
   }
 
+  // **Paused.** The feed can't end a pause, or change the weights during one.
+  claim @model.is_training == old @model.is_training
+  claim if not @model.is_training { identical(@model.weights, old @model.weights) }
+
   @check_sequence(message)
   @sequence = message.sequence
   before = @book.top()
   @book.apply(message.event) catch rejection { return rejection }
-  contribution = flow.contribution(before, @book.top())
+  after = @book.top()
+
+  // The model goes first, since it mustn't see the event that it's meant to predict.
+  if features(@windows, before) is some(known) { @model.observe(known, mid_change(before, after)) }
+  contribution = flow.contribution(before, after)
   for edit window in @windows { window.push(contribution) }
   none
 }
 
+// There's nothing to predict unless the book has both sides.
+fn features(windows: [Window; 3], top: Top) -> Vector? {
+  model.features(arrays.map(windows, window => window.imbalance), try top.depth())
+}
+
+fn mid_change(before: Top, after: Top) -> F64? { (try after.mid()) - (try before.mid()) }
+
 // ## Queries
 
-pub type Query = book(depth: Size) | imbalances | model
+pub type Query = book(depth: Size) | imbalances | prediction | model
 
 // Each report says which message it's as of, so that a client can line them up.
-pub type Report = book(BookReport) | imbalances(ImbalancesReport) | model(ModelReport)
+pub type Report =
+  | book(BookReport)
+  | imbalances(ImbalancesReport)
+  | prediction(PredictionReport)
+  | model(ModelReport)
+
 pub Report is Json { tag = :member("type") }
 
 pub data BookReport { sequence: u64, bids: List<Level>, asks: List<Level> }
 pub data ImbalancesReport { sequence: u64, windows: List<WindowReport> }
 pub data WindowReport { length: Int, events: Size, imbalance: Int }
-pub data ModelReport { sequence: u64, is_training: Bool }
+pub data ModelReport { sequence: u64, is_training: Bool, moves_learned: Int, weights: Vector }
+
+pub data PredictionReport { sequence: u64, mid: F64?, next_change: F64?, features: Vector? }
+pub PredictionReport is Json { writes_null = true }
 
 fn State.look_up(self, query: Query) -> Report {
   sequence = @sequence
@@ -129,6 +159,17 @@ fn State.look_up(self, query: Query) -> Report {
 
       :imbalances(ImbalancesReport { sequence, windows })
     }
-    :model => :model(ModelReport { sequence, is_training: @is_training })
+    :prediction => {
+      top = @book.top()
+      known = features(@windows, top)
+      next_change = known.map(vector => @model.predict(vector))
+      :prediction(PredictionReport { sequence, mid: top.mid(), next_change, features: known })
+    }
+    :model => :model(ModelReport {
+      sequence,
+      is_training: @model.is_training,
+      moves_learned: @model.moves_learned,
+      weights: @model.weights,
+    })
   }
 }

@@ -1,0 +1,71 @@
+// A linear predictor of the next change in the mid price, trained online by least squares.
+import arrays
+import bytes { Bytes }
+
+// Features are at most 1, so a Vector's squared length is at most 4. Training is then stable for
+// any rate under 0.5.
+const learning_rate = 0.01
+
+// Features, or their weights.
+pub data Vector { bias: F64, windows: [F64; 3] }
+pub Vector is vector
+
+const zero = Vector { bias: 0.0, windows: [0.0; 3] }
+
+fn Vector.dot(self, other: Vector) -> F64 {
+  var total = @bias * other.bias
+  for i, x in @windows { total += x * other.windows[i] }
+  total
+}
+
+// Each feature is an imbalance relative to `depth`, the quantity at the two best levels. It levels
+// off toward -1 and 1, so the weights don't depend on the size of a lot.
+pub fn features(imbalances: [Int; 3], depth: Int) -> Vector {
+  require depth > 0
+
+  windows =
+    arrays.map(imbalances, imbalance => F64(imbalance) / (F64(imbalance).abs() + F64(depth)))
+  Vector { bias: 1.0, windows }
+}
+
+// The predictions since the mid price last moved. The next move is the answer to all of them, and
+// these two sums are enough to give the gradient of their squared error.
+data Pending { count: Int = 0, features: Vector = zero, features_by_prediction: Vector = zero }
+
+pub type Model {
+  pub readonly weights: Vector = zero,
+  pub readonly moves_learned: Int = 0,
+  pub readonly is_training: Bool = true,
+  pending: Pending = Pending {},
+}
+
+pub Model is Bytes
+
+pub fn Model.new() -> Model { Model {} }
+
+// Returns the size of the next move that it expects, in ticks.
+pub fn Model.predict(self, features: Vector) -> F64 { @weights.dot(features) }
+
+// Takes the features from just before an event, and how far that event moved the mid price. That's
+// none if it emptied a side of the book, and then the pending predictions never get an answer.
+pub fn Model.observe(edit self, features: Vector, mid_change: F64?) {
+  claim @is_training == old @is_training
+  claim if not @is_training { identical(@weights, old @weights) }
+
+  @pending.count += 1
+  @pending.features += features
+  @pending.features_by_prediction += features * @predict(features)
+  if mid_change == 0.0 { return }
+
+  answered = replace(edit @pending, Pending {})
+  if @is_training and mid_change is some(change) {
+    descent = (answered.features * change - answered.features_by_prediction) / F64(answered.count)
+    @weights += descent * learning_rate
+    @moves_learned += 1
+  }
+}
+
+pub fn Model.set_training(edit self, is_training: Bool) { @is_training = is_training }
+
+// Forgets all that it has learned. A paused model stays paused.
+pub fn Model.reset(edit self) { self = Model { is_training: @is_training } }

@@ -1,0 +1,65 @@
+import arrays
+import random
+
+fn only_first(x: F64) -> Vector { Vector { bias: 1.0, windows: [x, 0.0, 0.0] } }
+
+fn is_near(a: Vector, b: Vector, tolerance: F64) -> Bool { (a - b).dot(a - b).sqrt() <= tolerance }
+
+test "features are relative to the depth" {
+  expect features([10, -30, 0], 10) == Vector { bias: 1.0, windows: [0.5, -0.75, 0.0] }
+}
+
+test "a move trains on every prediction since the last one" {
+  var model = Model.new()
+  model.observe(only_first(1.0), 0.0)
+  expect model.weights == zero
+
+  model.observe(only_first(0.0), 2.0)
+  expect model.weights == Vector { bias: 0.02, windows: [0.01, 0.0, 0.0] }
+  expect model.moves_learned == 1
+}
+
+test "predictions are dropped when the mid price vanishes, or moves during a pause" {
+  var model = Model.new()
+  is_paused = each(false, true)
+  model.set_training(not is_paused)
+  model.observe(only_first(1.0), if is_paused { 5.0 } else { none })
+  expect model.weights == zero and model.moves_learned == 0
+
+  model.set_training(true)
+  model.observe(only_first(0.0), 1.0)
+  expect model.weights == only_first(0.0) * 0.01
+}
+
+test "a reset forgets everything but the pause" {
+  var model = Model.new(), fresh = Model.new()
+  model.observe(only_first(1.0), 1.0)
+  model.observe(only_first(1.0), 0.0)
+  is_training = each(false, true)
+  model.set_training(is_training)
+  fresh.set_training(is_training)
+  model.reset()
+  expect model == fresh
+}
+
+test "it finds a linear rule" {
+  rule = Vector { bias: 0.1, windows: [2.0, -1.0, 0.5] }
+  var model = Model.new(), rng = random.new(1)
+  for _ in 0..5000 {
+    sample = features(arrays.map([0; 3], _ => rng.below(201) - 100), 50)
+    model.observe(sample, rule.dot(sample))
+  }
+
+  expect is_near(model.weights, rule, 1e-4)
+}
+
+test "the largest imbalances and moves don't make the weights diverge" {
+  widest = F64(u32.max_value())
+  sample = features([Int.max_value(), Int.min_value(), Int.max_value()], 1)
+  var model = Model.new()
+  for i in 0..10_000 {
+    model.observe(sample, if i % 3 == 0 { -widest } else { widest })
+  }
+
+  expect model.predict(sample).abs() <= widest
+}
