@@ -24,7 +24,7 @@ pub type State {
 
 pub State is Bytes
 
-fn State.new() -> State {
+pub fn State.new() -> State {
   State {
     book: Book.new(),
     windows: [Window.new(10), Window.new(100), Window.new(1000)],
@@ -55,7 +55,7 @@ pub type Answer = handled(sequence: u64, rejection: Rejection?) | report(Report)
 // A message that isn't the next one. Each case has the number of the last one that was handled.
 pub type OutOfSequence = duplicate(last: u64) | gap(last: u64)
 
-fn State.execute(edit self, command: Command) -> Answer fails OutOfSequence {
+pub fn State.execute(edit self, command: Command) -> Answer fails OutOfSequence {
   match command {
     :feed(message) => return :handled(message.sequence, @handle(message))
     :pause => @model.set_training(false)
@@ -140,7 +140,7 @@ pub data ModelReport { sequence: u64, is_training: Bool, moves_learned: Int, wei
 pub data PredictionReport { sequence: u64, mid: F64?, next_change: F64?, features: Vector? }
 pub PredictionReport is Json { writes_null = true }
 
-fn State.look_up(self, query: Query) -> Report {
+pub fn State.look_up(self, query: Query) -> Report {
   sequence = @sequence
   match query {
     :book(depth) => {

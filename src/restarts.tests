@@ -1,0 +1,169 @@
+// These tests crash the real main, and compare what it comes back with to a State that never
+// crashed.
+import json
+import tasks
+import server/scenarios {
+  close, connect_to, kill, power_loss, send_sigterm, set_disk_fault, start, wait, write_bytes,
+  write_bytes_until,
+}
+import ./event { Event, Message }
+import ./feed
+import ./main
+import ./plain_market { random_events }
+import ./state { Query, State }
+
+with scenarios
+
+const duplicate = 6
+const gap = 7
+const unavailable = 8
+
+data Ack { status: Int, last_saved: Int }
+
+fn with_server(scenario: fn()) {
+  scenarios.run(main.main, settings: ["--feed-port", "7001", "--client-port", "8090"], scenario)
+}
+
+// Sends `events[from..to]` on a new connection, and returns the acknowledgments that arrive.
+fn replay(events: [Event], from: Int, to: Int, connection: Str = "feed") -> List<Ack> {
+  var frames = List<u8>()
+  for i in from..to {
+    frames.extend(feed.encode(Message { sequence: u64(i + 1), event: events[i] }))
+  }
+
+  connect_to(connection, 7001)
+  reply = write_bytes_until(connection, frames, 60s, reply => reply.bytes().size == 9 * (to - from))
+  reply.bytes()
+    .chunks(9)
+    .filter_map(ack => Ack { status: ack[0], last_saved: Int(try ack.be64(1)) })
+}
+
+fn ask(requests: Str) -> Text {
+  connect_to("client", 8090)
+  write_bytes("client", requests, 10s).bytes().utf8_lossy()
+}
+
+// JSON has every bit of a float, so equal reports mean equal weights.
+fn reports() -> Text { ask("book 100\nimbalances\nprediction\nmodel\n") }
+
+fn expected_reports(events: [Event]) -> Text {
+  var state = State.new()
+  for i, event in events {
+    _ = state.execute(:feed(Message { sequence: u64(i + 1), event }))
+  }
+
+  queries: List<Query> = [:book(100), :imbalances, :prediction, :model]
+  queries.map(query => "{json.encode(state.look_up(query))}\n").join("")
+}
+
+fn last_saved() -> Int { json.parse(ask("model\n")).at("sequence").int() }
+
+type Stop = kill | power_loss | sigterm
+
+fn restart(stop: Stop) {
+  match stop {
+    :kill => kill()
+    :power_loss => power_loss()
+    :sigterm => send_sigterm()  // This one is followed by loading a snapshot.
+  }
+
+  start([])
+}
+
+test "a restart keeps everything, and training goes on as if there had been none" {
+  events = random_events(1, 3000)
+  with_server(() => {
+    expect replay(events, 0, 2500).last()?.last_saved == 2500
+    restart(each(Stop.all))
+    expect reports() == expected_reports(events[..2500])
+
+    _ = replay(events, 2500, 3000)
+    restart(:power_loss)
+    expect reports() == expected_reports(events)
+    expect not reports().contains(`"moves_learned":0`)
+  })
+}
+
+test "a reset and a pause survive a restart" {
+  events = random_events(2, 400)
+  with_server(() => {
+    _ = replay(events, 0, 200)
+    _ = ask("pause\nreset\n")
+    restart(each(Stop.all))
+    _ = replay(events, 200, 400)
+    expect ask("model\n").ends_with(
+      `"is_training":false,"moves_learned":0,"weights":{"bias":0,"windows":[0,0,0]}}` + "\n"
+    )
+  })
+}
+
+// This runs many times, with a crash, a power loss, a full disk or a failed sync at each write.
+test "whatever fails, acknowledged events are kept, and none is half applied or applied twice" {
+  events = random_events(3, 100)
+  with_server(() => {
+    _ = replay(events, 0, 60)
+    acks = simulate(() => {
+      first = replay(events, 60, 75)
+      restart(:sigterm)
+      first + replay(events, 75, 90)
+    })
+
+    saved = last_saved()
+    expect saved >= 60 and acks.all(ack => ack.last_saved <= saved)
+    expect reports() == expected_reports(events[..saved])
+
+    // The feed doesn't know how far it got, so it starts again.
+    _ = replay(events, 0, 100)
+    restart(:power_loss)
+    expect reports() == expected_reports(events)
+  })
+}
+
+test "an event that can't be saved isn't acknowledged, and no later one gets ahead of it" {
+  events = random_events(4, 40)
+  with_server(() => {
+    _ = replay(events, 0, 20)
+    set_disk_fault(:full)
+    expect replay(events, 20, 21) == [Ack { status: unavailable, last_saved: 0 }]
+    expect reports() == expected_reports(events[..20])
+
+    set_disk_fault(:ok)
+    wait(5s)
+    expect replay(events, 21, 22) == [Ack { status: gap, last_saved: 20 }]
+    _ = replay(events, 20, 40)
+    expect reports() == expected_reports(events)
+  })
+}
+
+test "a shutdown acknowledges the events that it's saving" {
+  events = random_events(5, 10)
+  with_server(() => {
+    set_disk_fault(:slow(1s))
+    (acks, _) = tasks.all(
+      () => replay(events, 0, 10),
+      () => {
+        wait(100ms)
+        send_sigterm()
+      },
+    )
+    expect acks.last()?.last_saved == 10
+  })
+}
+
+test "when several feeds send the same events while a client reads, each is handled once" {
+  events = random_events(6, 40)
+  with_server(() => {
+    (replies, seen) = simulate(only: [], () => {
+      tasks.all(
+        () => tasks.map_index(3, i => replay(events, 0, 40, "feed {i}")),
+        () => ask("model\n"),
+      )
+    })
+
+    acks = replies.join([])
+    handled = acks.filter(ack => ack.status != duplicate).map(ack => ack.last_saved)
+    expect acks.size == 120 and handled.sorted() == List.filled_by(40, i => i + 1)
+    expect expected_reports(events[..json.parse(seen).at("sequence").int()]).ends_with(seen)
+    expect reports() == expected_reports(events)
+  })
+}
