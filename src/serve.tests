@@ -150,3 +150,41 @@ test "a client sees the prediction appear, learn from a move and reset" {
   expect replies[2].at("moves_learned").int() == 0
   expect replies[3].at("next_change").float() == 0.0 and replies[3].at("mid").float() == 101.0
 }
+
+test "a client that stops reading is held back, holds nobody up, and loses no reply" {
+  deep_book = frames(List.filled_by(2000, i => add(u64(i), :bid, u32(i), 1)))
+  heard = play([
+    peer("feed", feed_port, 100, [
+      send(deep_book),
+      Step { after_ms: 5000, action: :send(frame(2001, :cancel(0))) },
+    ]),
+    peer("slow", client_port, 1000, [
+      Step { action: :limit_reads(0, 1) },
+      send("book 2000\n".repeat(60)),
+      Step { action: :shutdown },
+      Step { after_ms: 10_000, action: :limit_reads(1 << 20, 1) },
+    ]),
+  ])
+  expect heard[0].acks().last() == (0, 2001)
+
+  // Its last requests waited until it read again, which was after the feed's last event.
+  sequences = heard[1].lines().map(line => json.parse(line).at("sequence").int())
+  expect sequences.size == 60 and sequences[0] == 2000 and sequences[59] == 2001
+  expect heard[1].was_closed
+}
+
+test "a request that's cut off isn't run" {
+  heard = play([
+    peer("client", client_port, 100, [send("pause"), Step { action: :shutdown }]),
+    peer("other", client_port, 1000, [send("model\n")]),
+  ])
+  expect heard[0].lines() == [`{"error":"bad_request"}`] and heard[0].was_closed
+  expect heard[1].lines()[0].contains(`"is_training":true`)
+}
+
+test "a crowd of clients doesn't shut the feed out" {
+  crowd = List.filled_by(450, i => peer("idle {i}", client_port, 100 + i, []))
+  heard = play([peer("feed", feed_port, 1000, [send(frames([add(1, :bid, 99, 5)]))])] + crowd)
+  expect heard[0].acks() == [(0, 1)]
+  expect heard.count(peer => not peer.was_closed) == 1 + max_sessions_per_port
+}
