@@ -1,0 +1,106 @@
+#!/usr/bin/env python3
+"""Fills the built server's book, and checks it after a kill and after a clean stop.
+
+The frames are packed here from README.md's table, with none of the program's own code.
+The test runner sets PROGRAM and PORT.
+"""
+import json
+import os
+import socket
+import struct
+import subprocess
+import threading
+import time
+
+MAX_ORDERS = 1_000_000
+MAX_DEPTH = 10_000
+MAX_U32 = 2**32 - 1
+ACCEPTED, WOULD_CROSS, BOOK_FULL, MALFORMED = 0, 1, 5, 9
+
+FEED_PORT = int(os.environ["PORT"])
+CLIENT_PORT = FEED_PORT + 1
+COMMAND = [os.environ["PROGRAM"], "--feed-port", str(FEED_PORT), "--client-port", str(CLIENT_PORT)]
+
+
+def start():
+    began = time.monotonic()
+    server = subprocess.Popen(COMMAND, stdout=subprocess.PIPE)
+    assert server.stdout.readline() == b"ready\n", "the server didn't start"
+    print(f"started in {time.monotonic() - began:.1f} s")
+    return server
+
+
+def exchange(port, request):
+    """Sends everything while it reads, and returns all that arrives before the server closes."""
+    with socket.create_connection(("127.0.0.1", port), timeout=120) as connection:
+
+        def send():
+            connection.sendall(request)
+            connection.shutdown(socket.SHUT_WR)
+
+        sender = threading.Thread(target=send)
+        sender.start()
+        reply = connection.makefile("rb").read()
+        sender.join()
+        return reply
+
+
+def feed(frames):
+    return list(struct.iter_unpack(">BQ", exchange(FEED_PORT, b"".join(frames))))
+
+
+def add(sequence, order, side, price, quantity):
+    return struct.pack(">BQQBII", 1, sequence, order, side, price, quantity)
+
+
+def reports():
+    return exchange(CLIENT_PORT, b"book %d\nimbalances\nprediction\nmodel\n" % MAX_DEPTH)
+
+
+def price_of(order):
+    """Each order has a level of its own and improves its side, so each one moves the mid price."""
+    return MAX_U32 - 3 * order if order % 2 else order
+
+
+server = start()
+try:
+    frames = [add(i + 1, i, i % 2, price_of(i), MAX_U32) for i in range(MAX_ORDERS)]
+    began = time.monotonic()
+    assert feed(frames) == [(ACCEPTED, i + 1) for i in range(MAX_ORDERS)]
+    print(f"{MAX_ORDERS} adds in {time.monotonic() - began:.1f} s")
+
+    last = MAX_ORDERS
+    extra = [
+        add(last + 1, last, 0, 1, 1),
+        add(last + 2, last, 0, MAX_U32, 1),
+        struct.pack(">BQQII", 2, last + 3, 0, 1, 7),
+        struct.pack(">BQQI", 4, last + 4, 0, 3),
+        struct.pack(">BQQ", 3, last + 5, 0),
+    ]
+    assert [status for status, _ in feed(extra)] == [BOOK_FULL, WOULD_CROSS] + [ACCEPTED] * 3
+    assert feed([b"POST / HTTP/1.1\r\n\r\n", add(last + 6, last, 0, 1, 1)]) == [(MALFORMED, 0)]
+
+    before = reports()
+    book, imbalances, _, model = map(json.loads, before.splitlines())
+    assert book["sequence"] == last + 5
+    assert len(book["bids"]) == len(book["asks"]) == MAX_DEPTH
+    assert book["asks"][0] == {"price": price_of(last - 1), "quantity": MAX_U32}
+    assert [window["imbalance"] for window in imbalances["windows"]] == [-MAX_U32] * 3
+    assert model["moves_learned"] == MAX_ORDERS - 2
+
+    # The largest replies, asked for all at once.
+    assert exchange(CLIENT_PORT, b"book %d\n" % MAX_DEPTH * 100).count(b"\n") == 100
+    assert subprocess.run(COMMAND, timeout=60).returncode == 3, "two servers shared the data"
+
+    server.kill()
+    server.wait()
+    server = start()
+    assert reports() == before, "a kill changed the state"
+
+    server.terminate()
+    assert server.wait(timeout=60) == 0
+    server = start()
+    assert reports() == before, "a clean stop changed the state"
+finally:
+    server.kill()
+    server.wait()
