@@ -12,3 +12,16 @@
 4. After a restart, the book and the weights are exactly what they were after the last acknowledged event. No event is half applied.
 5. No event is applied twice or out of order, however often the feed reconnects and resends.
 6. While training is paused, the feed doesn't change my weights.
+
+## Other rules
+- A locked book counts as crossed: a bid at the best ask's price is rejected. The server never matches orders itself.
+- A trade may be against any resting order, not only one at the best price. An id can be used again once its order is gone.
+- An accepted event away from the best prices takes a place in each window, and contributes 0. A rejected one takes no place.
+- A side's first order contributes as an improvement of its price, and the loss of its last as a worsening.
+- A duplicate is recognized by its number alone. Its acknowledgment doesn't say whether the first copy was accepted or rejected.
+- Nothing clears the book. Between days, the feed has to cancel the orders that are left.
+- During a pause, the book, the windows and the prediction stay current. Moves that happen then are never learned.
+- A reset zeroes the weights and `moves_learned`. It keeps the book, the windows, the sequence number and a pause.
+- If a side of the book empties, the predictions since the last move aren't trained on. Every other move is learned at its full size, however large.
+- Each port takes 200 connections, and closes any more. A connection is closed after an hour of silence, or a minute of not reading its replies.
+- A request that's cut off by the end of its connection is malformed, so a client's last line needs its newline. A line has at most 256 bytes.
