@@ -72,4 +72,4 @@ An event's contribution is the quantity that it adds at the best bid or takes fr
 - Only the message with the next number is handled, and any other changes nothing.
 - While training is paused, no message changes the weights.
 
-The rest is only tested. That includes restarts (after simulated kills, power cuts and disk faults, and a real kill with a full book), the features and training, contributions when a side is empty, splitting a stream into messages, which status a rejection gets, and the replies that clients see. Saved books and windows are also checked against their rules each time they're loaded.
+The rest is only tested. That includes restarts (after simulated kills, power cuts and disk faults, and a real kill with a full book), the features and training, contributions when a side is empty, splitting a stream into messages and passing them to those rules, which status a rejection gets, and the replies that clients see. Saved books and windows are also checked against their rules each time they're loaded.

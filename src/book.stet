@@ -5,7 +5,7 @@ import ./event { Event, Order, OrderId, Price, Quantity, Rejection, Side }
 
 pub const max_orders = 1_000_000
 
-type Orders = Map<OrderId, Order>
+pub type Orders = Map<OrderId, Order>
 type Totals = SortedMap<Price, Int>
 
 pub data Level { price: Price, quantity: Int }
@@ -94,11 +94,7 @@ pub fn Book.apply(edit self, event: Event) fails Rejection {
   claim succeeds == is_acceptable(old @orders, event)
 
   // It changes the order that it names, and no other.
-  claim if succeeds {
-    every id: OrderId {
-      @orders.get(id) == order_after(event, id, (old @orders).get(id))
-    }
-  }
+  claim if succeeds { has_applied(old @orders, @orders, event) }
 
   // A rejected event leaves the book untouched.
   claim if fails { identical(self, old self) }
@@ -210,7 +206,7 @@ spec fn crosses_any(orders: Orders, side: Side, price: Price) -> Bool {
   }
 }
 
-spec fn is_acceptable(orders: Orders, event: Event) -> Bool {
+pub spec fn is_acceptable(orders: Orders, event: Event) -> Bool {
   match event {
     :add(id, order) => {
       not orders.has(id)
@@ -223,6 +219,10 @@ spec fn is_acceptable(orders: Orders, event: Event) -> Bool {
     :cancel(id) => orders.has(id)
     :trade(id, quantity) => orders.get(id) is some(order) and quantity <= order.quantity
   }
+}
+
+pub spec fn has_applied(before: Orders, after: Orders, event: Event) -> Bool {
+  every id: OrderId { after.get(id) == order_after(event, id, before.get(id)) }
 }
 
 spec fn order_after(event: Event, id: OrderId, before: Order?) -> Order? {

@@ -83,6 +83,15 @@ fn State.handle(edit self, message: Message) -> Rejection? fails OutOfSequence {
   claim succeeds == (message.sequence == old @sequence + 1)
   claim if succeeds { @sequence == message.sequence } else { identical(self, old self) }
 
+  // The verdict is the book's, and an accepted event has been applied to it.
+  claim if succeeds {
+    (result is none) == book.is_acceptable(old @book.orders, message.event)
+  }
+
+  claim if succeeds and result is none {
+    book.has_applied(old @book.orders, @book.orders, message.event)
+  }
+
   // A rejected event changes nothing but the sequence number.
   claim if succeeds and result is not none {
     identical(self, State { ..old self, sequence: message.sequence })
