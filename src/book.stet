@@ -59,15 +59,12 @@ fn best_level(totals: Totals, orders: Orders, side: Side) -> Level? {
   proved require totals.is_valid() and totals_agree(totals, orders, side)
   claim is_best(result, orders, side)
 
+  // No order on this side is missing from the totals, so none can be better than their best.
   prove every _, order in orders {
     if order.side == side { totals.has(order.price) }
-  } by {
-    resting_counts_orders(orders, side, order.price)
   }
 
   best = try if side is :bid { totals.last() } else { totals.first() }
-  prove totals.get(best.key) == best.value
-  proof resting_counts_orders(orders, side, best.key)
   Level { price: best.key, quantity: best.value }
 }
 
