@@ -1,5 +1,4 @@
 // A linear predictor of the next change in the mid price, trained online by least squares.
-import arrays
 import bytes { Bytes }
 
 // Features are at most 1, so a Vector's squared length is at most 4. Training is then stable for
@@ -23,8 +22,11 @@ fn Vector.dot(self, other: Vector) -> F64 {
 pub fn features(imbalances: [Int; 3], depth: Int) -> Vector {
   require depth > 0
 
-  windows =
-    arrays.map(imbalances, imbalance => F64(imbalance) / (F64(imbalance).abs() + F64(depth)))
+  var windows = [0.0; 3]
+  for i, imbalance in imbalances {
+    windows[i] = F64(imbalance) / (F64(imbalance).abs() + F64(depth))
+  }
+
   Vector { bias: 1.0, windows }
 }
 

@@ -1,4 +1,3 @@
-import arrays
 import random
 
 fn only_first(x: F64) -> Vector { Vector { bias: 1.0, windows: [x, 0.0, 0.0] } }
@@ -46,7 +45,7 @@ test "it finds a linear rule" {
   rule = Vector { bias: 0.1, windows: [2.0, -1.0, 0.5] }
   var model = Model.new(), rng = random.new(1)
   for _ in 0..5000 {
-    sample = features(arrays.map([0; 3], _ => rng.below(201) - 100), 50)
+    sample = features([rng.below(201) - 100, rng.below(201) - 100, rng.below(201) - 100], 50)
     model.observe(sample, rule.dot(sample))
   }
 

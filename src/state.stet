@@ -1,6 +1,5 @@
 // Everything that's saved, and the commands and queries that the engine runs on it. A restart runs
 // the logged commands again, so they must depend only on the State.
-import arrays
 import bytes { Bytes }
 import error
 import json { Json }
@@ -123,7 +122,10 @@ fn State.handle(edit self, message: Message) -> Rejection? fails OutOfSequence {
 
 // There's nothing to predict unless the book has both sides.
 fn features(windows: [Window; 3], top: Top) -> Vector? {
-  model.features(arrays.map(windows, window => window.imbalance), try top.depth())
+  model.features(
+    [windows[0].imbalance, windows[1].imbalance, windows[2].imbalance],
+    try top.depth(),
+  )
 }
 
 fn mid_change(before: Top, after: Top) -> F64? { (try after.mid()) - (try before.mid()) }
