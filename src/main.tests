@@ -30,6 +30,13 @@ test "a pause survives a power failure" {
   })
 }
 
+test "a second pause or resume changes nothing" {
+  with_server(() => {
+    for _ in 0..2 { expect ask("client", "pause") == untrained(false) }
+    for _ in 0..2 { expect ask("client", "resume") == untrained(true) }
+  })
+}
+
 test "requests that are sent together are answered in order" {
   with_server(() => {
     replies = ask("client", "pause\r\nresume\nmodel").lines().map(line => line.contains("true"))

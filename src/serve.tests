@@ -151,6 +151,23 @@ test "a client sees the prediction appear, learn from a move and reset" {
   expect replies[3].at("next_change").float() == 0.0 and replies[3].at("mid").float() == 101.0
 }
 
+test "during a pause, the prediction follows the book with the weights that it had" {
+  heard = play([
+    peer("feed", feed_port, 200, [
+      send(frames([add(1, :bid, 99, 6), add(2, :ask, 101, 2), :modify(2, 103, 2)])),
+      Step { after_ms: 2000, action: :send(frame(4, add(3, :bid, 100, 4))) },
+    ]),
+    peer("early", client_port, 1000, [send("prediction\npause\nprediction\n")]),
+    peer("late", client_port, 3000, [send("prediction\n")]),
+  ])
+  expect heard[1].lines()[2] == heard[1].lines()[0]
+
+  // The weights are those of the test above. Now each imbalance is 10 and the depth is 6.
+  late = json.parse(heard[2].lines()[0])
+  expect late.at("mid").float() == 101.5
+  expect (late.at("next_change").float() - 0.01 * (1.0 + 10.0 / 16.0)).abs() < 1e-15
+}
+
 test "a client that stops reading is held back, holds nobody up, and loses no reply" {
   deep_book = frames(List.filled_by(2000, i => add(u64(i), :bid, u32(i), 1)))
   heard = play([

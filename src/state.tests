@@ -1,4 +1,5 @@
-import ./event { Event }
+import random
+import ./event { Event, Side }
 import ./plain_market { PlainBook, plain_contribution, random_events }
 
 // Gives the state an event as its next message, and returns true if it was accepted.
@@ -49,36 +50,116 @@ fn PlainBook.sample(self, history: [Int]) -> [F64; 4]? {
   sample
 }
 
-test "the weights agree with a plain trainer, through a pause and a reset" {
-  var state = State.new(), plain = PlainBook {}, history = List<Int>(), trainer = PlainModel {}
-  for at, event in random_events(each(4, 5, 6), 3000) {
-    if at == 500 {
-      _ = state.execute(:reset)
-      trainer = PlainModel {}
-    }
+// The whole server, written from README.md and NOTES.md.
+data PlainServer {
+  sequence: u64 = 0,
+  book: PlainBook = PlainBook {},
+  history: List<Int> = [],
+  trainer: PlainModel = PlainModel {},
+  is_paused: Bool = false,
+}
 
-    if at == 1000 { _ = state.execute(:pause) }
-    if at == 1500 { _ = state.execute(:resume) }
-    before = copy plain
-    is_accepted = plain.apply(event) is none
-    expect state.accepts(event) == is_accepted
-    if not is_accepted { continue }
-
-    if before.sample(history) is some(sample) { trainer.samples.push(sample) }
-    history.push(plain_contribution(before, plain))
-    if plain.mid() != before.mid() {
-      if not 1000 <= at < 1500 and plain.mid() is some(mid) and before.mid() is some(was) {
-        trainer.learn(mid - was)
-      }
-
-      trainer.samples.clear()
-    }
-
-    Vector { bias, windows } = state.model.weights
-    for i, weight in [bias, windows[0], windows[1], windows[2]] {
-      expect (weight - trainer.weights[i]).abs() < 1e-12
-    }
+fn PlainServer.execute(edit self, command: Command) -> Rejection? {
+  match command {
+    :feed(message) => return @handle(message.event)
+    :pause => @is_paused = true
+    :resume => @is_paused = false
+    :reset => @trainer = PlainModel {}
   }
 
-  expect state.model.moves_learned == trainer.moves and trainer.moves > 100
+  none
+}
+
+fn PlainServer.handle(edit self, event: Event) -> Rejection? {
+  @sequence += 1
+  before = copy @book
+  if @book.apply(event) is some(rejection) { return rejection }
+  if before.sample(@history) is some(sample) { @trainer.samples.push(sample) }
+  @history.push(plain_contribution(before, @book))
+  if @book.mid() == before.mid() { return none }
+  if not @is_paused and @book.mid() is some(mid) and before.mid() is some(was) {
+    @trainer.learn(mid - was)
+  }
+
+  @trainer.samples.clear()
+  none
+}
+
+fn Vector.is_near(self, plain: [F64; 4]) -> Bool {
+  (@bias - plain[0]).abs() < 1e-12 and every i, x in @windows { (x - plain[i + 1]).abs() < 1e-12 }
+}
+
+fn expect_same_reports(state: State, plain: PlainServer) {
+  :book(levels) = state.look_up(:book(3)) else panic("wrong report")
+  for side in Side.all {
+    shown = if side is :bid { levels.bids } else { levels.asks }
+    expect shown.map(level => (Int(level.price), level.quantity))
+      == plain.book.levels(side).first_items(3)
+  }
+
+  :imbalances(imbalances) = state.look_up(:imbalances) else panic("wrong report")
+  expect imbalances.windows == [10, 100, 1000].map(length => {
+    inside = plain.history.last_items(length)
+    WindowReport { length, events: inside.size, imbalance: inside.sum() }
+  })
+
+  :model(learned) = state.look_up(:model) else panic("wrong report")
+  expect learned.is_training == not plain.is_paused
+  expect learned.moves_learned == plain.trainer.moves
+  expect learned.weights.is_near(plain.trainer.weights)
+
+  :prediction(prediction) = state.look_up(:prediction) else panic("wrong report")
+  expect prediction.mid == plain.book.mid()
+  if plain.book.sample(plain.history) is some(sample) {
+    next_change = [0, 1, 2, 3].sum(i => plain.trainer.weights[i] * sample[i])
+    expect prediction.features is some(known) and known.is_near(sample)
+    expect prediction.next_change is some(shown) and (shown - next_change).abs() < 1e-12
+  } else {
+    expect prediction.features is none and prediction.next_change is none
+  }
+
+  sequences = [levels.sequence, imbalances.sequence, learned.sequence, prediction.sequence]
+  expect sequences.all(sequence => sequence == plain.sequence)
+}
+
+fn execute_in_both(edit state: State, edit plain: PlainServer, command: Command) {
+  answer = state.execute(command)
+  rejection = plain.execute(command)
+  if command is :feed(_) { expect answer == :handled(plain.sequence, rejection) }
+  expect_same_reports(state, plain)
+}
+
+test "the weights agree with a plain trainer, through a pause and a reset" {
+  var state = State.new(), plain = PlainServer {}
+  for at, event in random_events(each(4, 5, 6), 3000) {
+    if at == 500 { execute_in_both(edit state, edit plain, :reset) }
+    if at == 1000 { execute_in_both(edit state, edit plain, :pause) }
+    if at == 1500 { execute_in_both(edit state, edit plain, :resume) }
+    execute_in_both(edit state, edit plain, :feed(Message { sequence: u64(at + 1), event }))
+  }
+
+  expect plain.trainer.moves > 100
+}
+
+// Often there's none. The rest include repeats, and a pause and a resume with no event between.
+fn random_controls(edit rng: random.Rng) -> List<Command> {
+  match rng.below(100) {
+    0 | 1 => [:pause]
+    2 | 3 => [:pause, :pause]
+    4..=9 => [:resume]
+    10..=15 => [:pause, :resume]
+    16 => [:reset]
+    else => []
+  }
+}
+
+test "every report agrees with a plain server, whenever clients pause, resume and reset" (
+  seed: u64,
+) {
+  var state = State.new(), plain = PlainServer {}, rng = random.new(seed)
+  for i, event in random_events(rng.next(), 400) {
+    for command in random_controls(edit rng) + [:feed(Message { sequence: u64(i + 1), event })] {
+      execute_in_both(edit state, edit plain, command)
+    }
+  }
 }
