@@ -135,6 +135,17 @@ test "an event that can't be saved isn't acknowledged, and no later one gets ahe
   })
 }
 
+test "a pause or a reset that can't be saved isn't reported as done" {
+  events = random_events(4, 100)
+  with_server(() => {
+    _ = replay(events, 0, 100)
+    set_disk_fault(:full)
+    expect ask(each("pause\n", "reset\n")) == `{"error":"unavailable"}` + "\n"
+    expect reports() == expected_reports(events)
+    expect not reports().contains(`"moves_learned":0`)
+  })
+}
+
 test "a shutdown acknowledges the events that it's saving" {
   events = random_events(5, 10)
   with_server(() => {

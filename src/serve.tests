@@ -3,11 +3,15 @@ import fake_net
 import json
 import system { FakeDisk }
 import test_peers { Client, Step, with_peers }
+import server/fakes { FakeSignal }
 import ./event { Event, Message }
 import ./feed
 import ./plain_market { add }
 
 with fake_net, Fs, Disk, FileInfo, FileControl = FakeDisk.new()
+
+// Otherwise a test would be sent SIGTERM after 100 s.
+with Signal = FakeSignal { at_ms: 24h.ms() }
 
 const feed_port = 7001
 const client_port = 7002
@@ -25,7 +29,9 @@ fn run_server() {
 }
 
 // All that one peer received.
-data Heard { bytes: List<u8> = [], was_closed: Bool = false }
+data Heard { bytes: List<u8> = [], closed_at: Duration? = none }
+
+fn Heard.was_closed(self) -> Bool { @closed_at is not none }
 
 // Returns the status and the number in each acknowledgment.
 fn Heard.acks(self) -> List<(Int, Int)> {
@@ -34,13 +40,13 @@ fn Heard.acks(self) -> List<(Int, Int)> {
 
 fn Heard.lines(self) -> List<Text> { @bytes.utf8_lossy().lines().map(line => copy line) }
 
-fn play(peers: [Client]) -> List<Heard> {
+fn play(peers: [Client], lasting: Duration = 30s) -> List<Heard> {
   var heard = peers.map(_ => Heard {})
-  outcome = with_peers(30s, [], peers, (event, received) => {
+  outcome = with_peers(lasting, [], peers, (event, received) => {
     edit peer = heard[peers.find_where(peer => peer.name == event.peer) else panic("no such peer")]
     peer.bytes.extend(received)
     received.clear()
-    if event.kind is :ended | :reset { peer.was_closed = true }
+    if event.kind is :ended | :reset { peer.closed_at = Duration.from_ms(event.at_ms) }
     []
   }, run_server)
 
@@ -79,7 +85,7 @@ test "each rejection has its own status, and leaves the book as it was" {
   ]
   heard = play([peer("feed", feed_port, 100, [send(frames(events))]), reader()])
   expect heard[0].acks() == [(0, 1), (0, 2), (1, 3), (1, 4), (1, 5), (2, 6), (3, 7), (4, 8), (0, 9)]
-  expect not heard[0].was_closed
+  expect not heard[0].was_closed()
   expect heard[1].lines() == [
     `{"type":"book","sequence":9,"bids":[{"price":99,"quantity":5}],"asks":[{"price":101,"quantity":4}]}`,
   ]
@@ -107,7 +113,7 @@ test "a malformed message closes the feed, after the messages before it are ackn
   bad[at] = byte
   input = frame(1, add(1, :bid, 99, 5)) + bad + frame(2, :cancel(1))
   heard = play([peer("feed", feed_port, 100, [send(input)]), reader()])
-  expect heard[0].acks() == [(0, 1), (9, 0)] and heard[0].was_closed
+  expect heard[0].acks() == [(0, 1), (9, 0)] and heard[0].was_closed()
   expect heard[1].lines() == [one_bid]
 }
 
@@ -115,8 +121,34 @@ test "a message that's cut off isn't applied" {
   input = frames([add(1, :bid, 99, 5), :cancel(1)])
   steps = [send(input[..input.size - 1]), Step { action: :shutdown }]
   heard = play([peer("feed", feed_port, 100, steps), reader()])
-  expect heard[0].acks() == [(0, 1), (9, 0)] and heard[0].was_closed
+  expect heard[0].acks() == [(0, 1), (9, 0)] and heard[0].was_closed()
   expect heard[1].lines() == [one_bid]
+}
+
+test "a client gets the best 10 levels of each side, unless it names a number" {
+  bids = List.filled_by(12, i => add(u64(i), :bid, u32(99 - i), 1))
+  asks = List.filled_by(12, i => add(u64(100 + i), :ask, u32(101 + i), 1))
+  (request, depth) = each(("book", 10), ("book 1", 1), ("book 11", 11), ("book 10000", 12))
+  heard = play([
+    peer("feed", feed_port, 100, [send(frames(bids + asks))]),
+    peer("client", client_port, 1000, [send("{request}\n")]),
+  ])
+  expect heard[1].lines() == [
+    `{"type":"book","sequence":24,"bids":[`
+      + List.filled_by(depth, i => "\{\"price\":{99 - i},\"quantity\":1}").join(",")
+      + `],"asks":[`
+      + List.filled_by(depth, i => "\{\"price\":{101 + i},\"quantity\":1}").join(",")
+      + "]}",
+  ]
+}
+
+test "a line may have 256 bytes, and a longer one is refused without waiting for its end" {
+  heard = play([
+    peer("longest", client_port, 100, [send("model".pad_end(256)), send("\n")]),
+    peer("too long", client_port, 100, [send("model".pad_end(257))]),
+  ])
+  expect heard[0].lines()[0].starts_with(`{"type":"model"`) and not heard[0].was_closed()
+  expect heard[1].lines() == [`{"error":"bad_request"}`] and heard[1].was_closed()
 }
 
 test "a client reads the imbalances, which leave out rejected events" {
@@ -187,7 +219,7 @@ test "a client that stops reading is held back, holds nobody up, and loses no re
   // Its last requests waited until it read again, which was after the feed's last event.
   sequences = heard[1].lines().map(line => json.parse(line).at("sequence").int())
   expect sequences.size == 60 and sequences[0] == 2000 and sequences[59] == 2001
-  expect heard[1].was_closed
+  expect heard[1].was_closed()
 }
 
 test "a request that's cut off isn't run" {
@@ -195,7 +227,7 @@ test "a request that's cut off isn't run" {
     peer("client", client_port, 100, [send("pause"), Step { action: :shutdown }]),
     peer("other", client_port, 1000, [send("model\n")]),
   ])
-  expect heard[0].lines() == [`{"error":"bad_request"}`] and heard[0].was_closed
+  expect heard[0].lines() == [`{"error":"bad_request"}`] and heard[0].was_closed()
   expect heard[1].lines()[0].contains(`"is_training":true`)
 }
 
@@ -203,5 +235,45 @@ test "a crowd of clients doesn't shut the feed out" {
   crowd = List.filled_by(450, i => peer("idle {i}", client_port, 100 + i, []))
   heard = play([peer("feed", feed_port, 1000, [send(frames([add(1, :bid, 99, 5)]))])] + crowd)
   expect heard[0].acks() == [(0, 1)]
-  expect heard.count(peer => not peer.was_closed) == 1 + max_sessions_per_port
+  expect heard.count(peer => not peer.was_closed()) == 1 + max_sessions_per_port
+}
+
+test "each port takes 200 connections, and has room again when one closes" {
+  (port, request) = each((feed_port, frame(0, :cancel(1))), (client_port, copy "model\n".bytes))
+  first = peer("first", port, 100, [Step { after_ms: 2000, action: :shutdown }])
+  crowd = List.filled_by(199, i => peer("idle {i}", port, 200 + i, []))
+  heard = play(
+    [peer("refused", port, 1000, []), peer("later", port, 3000, [send(request)]), first] + crowd
+  )
+  expect heard[0].was_closed() and heard[2].was_closed()
+  expect not heard[1].bytes.is_empty()
+  expect heard.count(peer => not peer.was_closed()) == 200
+}
+
+test "a connection is closed after an hour of silence, counted from its last request" {
+  (port, request) = each((feed_port, frame(0, :cancel(1))), (client_port, copy "model\n".bytes))
+  peers = [
+    peer("silent", port, 100, []),
+    peer("slow", port, 100, [Step { after_ms: 59m.ms(), action: :send(request) }]),
+  ]
+  heard = play(peers, lasting: 3h)
+  expect heard[0].closed_at is some(at) and 60m <= at <= 60m + 5s
+  expect not heard[1].bytes.is_empty()
+  expect heard[1].closed_at is some(later) and 119m <= later <= 119m + 5s
+}
+
+test "a connection is closed after a minute of not reading its replies" {
+  deep_book = frames(List.filled_by(2000, i => add(u64(i), :bid, u32(i), 1)))
+  stall = each(55s, 65s)
+  peers = [
+    peer("feed", feed_port, 100, [send(deep_book)]),
+    peer("stalled", client_port, 1000, [
+      Step { action: :limit_reads(0, 1) },
+      send("book 2000\n".repeat(60)),
+      Step { after_ms: stall.ms(), action: :limit_reads(1 << 20, 1) },
+    ]),
+  ]
+  heard = play(peers, lasting: 2m)
+  expect heard[1].was_closed() == (stall > 1m)
+  expect (heard[1].lines().size == 60) == (stall < 1m)
 }
