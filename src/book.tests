@@ -54,3 +54,8 @@ test "saved orders that cross aren't loaded" {
   bid = Order { side: :bid, price: 5, quantity: 1 }
   expect Book.from_stand_in([(1, bid), (2, Order { ..bid, side: :ask })]) is none
 }
+
+test "saved orders that share an id aren't loaded" {
+  bid = Order { side: :bid, price: 5, quantity: 1 }
+  expect Book.from_stand_in([(1, bid), (1, bid)]) is none
+}

@@ -34,3 +34,20 @@ test "the longest window holds the largest contributions" {
   for _ in 0..2001 { window.push(largest) }
   expect window.imbalance == 2000 * largest
 }
+
+// It's written as a Window is, but it has no rules.
+data UncheckedWindow is Bytes { length: Int, contributions: List<Int>, imbalance: Int }
+
+fn is_loaded(length: Int, contributions: [Int], imbalance: Int) -> Bool {
+  saved = bytes.encode(UncheckedWindow { length, contributions, imbalance })
+  bytes.try_decode<Window>(saved) is not none
+}
+
+test is_loaded {
+  3, [1, 2, 3], 6                           => true
+  3, [1, 2, 3], 7                           => false
+  2, [1, 2, 3], 6                           => false
+  0, [], 0                                  => false
+  2001, [], 0                               => false
+  3, [Int.max_value(), Int.max_value()], -2 => false
+}

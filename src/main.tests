@@ -1,5 +1,5 @@
 // These tests run the real main on a simulated network, disk and clock.
-import server/scenarios { checkpoint, power_loss, send_sigterm, start, write_bytes }
+import server/scenarios { checkpoint, power_loss, run_command, send_sigterm, start, write_bytes }
 
 with scenarios
 
@@ -63,5 +63,24 @@ test "a shutdown doesn't wait long for an idle client" {
     send_sigterm()
     expect since.exit_codes() == [0]
     expect checkpoint().at - since.at < 3000
+  })
+}
+
+test "each data folder has its own state" {
+  with_server(() => {
+    _ = ask("default", "pause")
+    start(["--feed-port", "7001", "--client-port", "8090", "--data", "other"])
+    expect ask("other", "model") == untrained(true)
+    start(["--feed-port", "7001", "--client-port", "8090", "--data", "data"])
+    expect ask("named", "model") == untrained(false)
+  })
+}
+
+test "a bad option gives exit code 2, data that's in use 3, and a port that's in use 1" {
+  with_server(() => {
+    expect run_command("--feed-port 7003").exit_code == 2
+    expect run_command("--feed-port 7003 --client-port 65536").exit_code == 2
+    expect run_command("--feed-port 7003 --client-port 7004").exit_code == 3
+    expect run_command("--feed-port 7001 --client-port 7004 --data other").exit_code == 1
   })
 }

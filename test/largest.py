@@ -101,6 +101,9 @@ try:
     assert server.wait(timeout=60) == 0
     server = start()
     assert reports() == before, "a clean stop changed the state"
+
+    for path in ["data"] + [f"data/{name}" for name in os.listdir("data")]:
+        assert os.stat(path).st_mode & 0o077 == 0, f"other users can read {path}"
 finally:
     server.kill()
     server.wait()
