@@ -43,7 +43,12 @@ pub type Model {
 
 pub Model is Bytes
 
-pub fn Model.new() -> Model { Model {} }
+pub fn Model.new() -> Model {
+  claim result.is_training and result.moves_learned == 0 and result.pending.count == 0
+  claim result.weights.bias == 0.0 and every weight in result.weights.windows { weight == 0.0 }
+
+  Model {}
+}
 
 // Returns the size of the next move that it expects, in ticks.
 pub fn Model.predict(self, features: Vector) -> F64 { @weights.dot(features) }
@@ -53,6 +58,20 @@ pub fn Model.predict(self, features: Vector) -> F64 { @weights.dot(features) }
 pub fn Model.observe(edit self, features: Vector, mid_change: F64?) {
   claim @is_training == old @is_training
   claim if not @is_training { identical(@weights, old @weights) }
+
+  // It learns from each move during training, and from nothing else.
+  claim has_learned_just_if(
+    @is_training and mid_change is some(change) and change != 0.0,
+    old self,
+    self,
+  )
+
+  // A prediction waits until the mid price moves or vanishes, and is never used twice.
+  claim if mid_change == 0.0 {
+    @pending.count == old @pending.count + 1
+  } else {
+    identical(@pending, Pending {})
+  }
 
   @pending.count += 1
   @pending.features += features
@@ -67,7 +86,27 @@ pub fn Model.observe(edit self, features: Vector, mid_change: F64?) {
   }
 }
 
-pub fn Model.set_training(edit self, is_training: Bool) { @is_training = is_training }
+pub fn Model.set_training(edit self, is_training: Bool) {
+  claim @is_training == is_training and @knows_same_as(old self)
+
+  @is_training = is_training
+}
 
 // Forgets all that it has learned. A paused model stays paused.
-pub fn Model.reset(edit self) { self = Model { is_training: @is_training } }
+pub fn Model.reset(edit self) {
+  claim @is_training == old @is_training and @knows_same_as(Model.new())
+
+  self = Model { is_training: @is_training }
+}
+
+// ## The terms of the claims
+
+// They have the same weights, count of moves and pending predictions.
+pub spec fn Model.knows_same_as(self, other: Model) -> Bool {
+  identical(self, Model { ..other, is_training: @is_training })
+}
+
+pub spec fn has_learned_just_if(is_lesson: Bool, before: Model, after: Model) -> Bool {
+  if is_lesson { return after.moves_learned == before.moves_learned + 1 }
+  after.moves_learned == before.moves_learned and identical(after.weights, before.weights)
+}

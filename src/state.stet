@@ -107,6 +107,13 @@ fn State.handle(edit self, message: Message) -> Rejection? fails OutOfSequence {
   claim @model.is_training == old @model.is_training
   claim if not @model.is_training { identical(@model.weights, old @model.weights) }
 
+  // **Training.** Each move of the mid price is learned once, and nothing else changes the weights.
+  claim model.has_learned_just_if(
+    @model.is_training and has_mid_moved(old @book.top(), @book.top()),
+    old @model,
+    @model,
+  )
+
   @check_sequence(message)
   @sequence = message.sequence
   before = @book.top()
@@ -128,7 +135,18 @@ fn features(windows: [Window; 3], top: Top) -> Vector? {
   )
 }
 
-fn mid_change(before: Top, after: Top) -> F64? { (try after.mid()) - (try before.mid()) }
+fn mid_change(before: Top, after: Top) -> F64? {
+  claim (result is some(change) and change != 0.0) == has_mid_moved(before, after)
+
+  (try after.mid()) - (try before.mid())
+}
+
+// This is in whole ticks, so that rounding can neither hide a move nor invent one.
+spec fn has_mid_moved(before: Top, after: Top) -> Bool {
+  (before.bid, before.ask, after.bid, after.ask)
+      is (some(old_bid), some(old_ask), some(bid), some(ask))
+    and bid.price + ask.price != old_bid.price + old_ask.price
+}
 
 // ## Queries
 
