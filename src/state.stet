@@ -54,7 +54,71 @@ pub type Answer = handled(sequence: u64, rejection: Rejection?) | report(Report)
 // A message that isn't the next one. Each case has the number of the last one that was handled.
 pub type OutOfSequence = duplicate(last: u64) | gap(last: u64)
 
+// Every change goes through here, whether it's new or is being replayed from the log.
 pub fn State.execute(edit self, command: Command) -> Answer fails OutOfSequence {
+  // **Once, in order.** Only the next message is handled, and any other changes nothing.
+  claim succeeds == is_due(command, old @sequence)
+  claim if fails { identical(self, old self) }
+  claim if fails :duplicate(last) { last == @sequence and has_been_handled(command, last) }
+  claim if fails :gap(last) { last == @sequence and not has_been_handled(command, last) }
+
+  // The message gets the book's verdict, under its own number.
+  claim if succeeds and command is :feed(message) {
+    @sequence == message.sequence
+      and result is :handled(sequence, rejection)
+      and sequence == message.sequence
+      and (rejection is none) == book.is_acceptable(old @book.orders, message.event)
+  }
+
+  // A rejected event changes nothing but the sequence number.
+  claim if succeeds and result is :handled(_, some(_)) {
+    identical(self, State { ..old self, sequence: @sequence })
+  }
+
+  // An accepted event is applied to the book, and enters every window with what it did to the best
+  // levels.
+  claim if succeeds and command is :feed(message) and result is :handled(_, none) {
+    book.has_applied(old @book.orders, @book.orders, message.event)
+      and every i in 0..@windows.size {
+        flow.has_rolled(
+          old @windows[i],
+          @windows[i],
+          flow.contribution(old @book.top(), @book.top()),
+        )
+      }
+  }
+
+  // **Paused.** The feed can't end a pause, or change the weights during one.
+  claim if command is :feed(_) {
+    @model.is_training == old @model.is_training
+      and (@model.is_training or identical(@model.weights, old @model.weights))
+  }
+
+  // **Training.** Each move of the mid price is learned once, and no other event is.
+  claim if command is :feed(_) {
+    model.has_learned_just_if(
+      @model.is_training and has_mid_moved(old @book.top(), @book.top()),
+      old @model,
+      @model,
+    )
+  }
+
+  // **Clients** can't change the book, the windows or the sequence number, and are told what the
+  // model is now.
+  claim if command is not :feed(_) {
+    identical(self, State { ..old self, model: @model })
+      and succeeds
+      and result is :report(report)
+      and identical(report, @look_up(:model))
+  }
+
+  // A pause or a resume sets the switch and forgets nothing. A reset does the opposite.
+  claim if command is :pause { not @model.is_training and @model.knows_same_as(old @model) }
+  claim if command is :resume { @model.is_training and @model.knows_same_as(old @model) }
+  claim if command is :reset {
+    @model.is_training == old @model.is_training and @model.knows_same_as(Model.new())
+  }
+
   match command {
     :feed(message) => return :handled(message.sequence, @handle(message))
     :pause => @model.set_training(false)
@@ -67,7 +131,20 @@ pub fn State.execute(edit self, command: Command) -> Answer fails OutOfSequence 
 
 // The engine calls this first, so that a message that's out of sequence isn't logged.
 fn State.precheck(self, command: Command) fails OutOfSequence {
+  // It refuses just what `execute` would, and for the same reason.
+  claim succeeds == is_due(command, @sequence)
+  claim if fails :duplicate(last) { last == @sequence and has_been_handled(command, last) }
+  claim if fails :gap(last) { last == @sequence and not has_been_handled(command, last) }
+
   if command is :feed(message) { @check_sequence(message) }
+}
+
+spec fn is_due(command: Command, last: u64) -> Bool {
+  if command is :feed(message) { message.sequence == last + 1 } else { true }
+}
+
+spec fn has_been_handled(command: Command, last: u64) -> Bool {
+  command is :feed(message) and message.sequence <= last
 }
 
 fn State.check_sequence(self, message: Message) fails OutOfSequence {
@@ -78,42 +155,6 @@ fn State.check_sequence(self, message: Message) fails OutOfSequence {
 // A rejected event uses up its number, so the messages that were sent after it can still be
 // handled.
 fn State.handle(edit self, message: Message) -> Rejection? fails OutOfSequence {
-  // **Once, in order.** Only the next message is handled, and any other changes nothing.
-  claim succeeds == (message.sequence == old @sequence + 1)
-  claim if succeeds { @sequence == message.sequence } else { identical(self, old self) }
-
-  // The verdict is the book's, and an accepted event has been applied to it.
-  claim if succeeds {
-    (result is none) == book.is_acceptable(old @book.orders, message.event)
-  }
-
-  claim if succeeds and result is none {
-    book.has_applied(old @book.orders, @book.orders, message.event)
-  }
-
-  // A rejected event changes nothing but the sequence number.
-  claim if succeeds and result is not none {
-    identical(self, State { ..old self, sequence: message.sequence })
-  }
-
-  // An accepted event enters every window, with what it did to the best levels.
-  claim if succeeds and result is none {
-    every i in 0..@windows.size {
-      flow.has_rolled(old @windows[i], @windows[i], flow.contribution(old @book.top(), @book.top()))
-    }
-  }
-
-  // **Paused.** The feed can't end a pause, or change the weights during one.
-  claim @model.is_training == old @model.is_training
-  claim if not @model.is_training { identical(@model.weights, old @model.weights) }
-
-  // **Training.** Each move of the mid price is learned once, and nothing else changes the weights.
-  claim model.has_learned_just_if(
-    @model.is_training and has_mid_moved(old @book.top(), @book.top()),
-    old @model,
-    @model,
-  )
-
   @check_sequence(message)
   @sequence = message.sequence
   before = @book.top()
