@@ -70,17 +70,33 @@ fn best_level(totals: Totals, orders: Orders, side: Side) -> Level? {
 
 // Returns up to `depth` levels of one side, the best first.
 pub fn Book.levels(self, side: Side, depth: Size) -> List<Level> {
-  best_first = match side {
-    :bid => @bids.iter().descending()
-    :ask => @asks.iter()
-  }
+  claim are_best_levels(result, @orders, side, depth)
 
+  match side {
+    :bid => best_levels(@bids, @orders, :bid, depth)
+    :ask => best_levels(@asks, @orders, :ask, depth)
+  }
+}
+
+fn best_levels(totals: Totals, orders: Orders, side: Side, depth: Size) -> List<Level> {
+  proved require totals.is_valid() and totals_agree(totals, orders, side)
+  claim are_best_levels(result, orders, side, depth)
+
+  spec all = totals.entries()
+  best_first = if side is :bid { totals.iter().descending() } else { totals.iter() }
   var levels = List<Level>()
-  for (price, quantity) in best_first.pairs() {
+  for entry in best_first {
+    invariant levels.size <= depth and levels.size <= all.size
+    invariant _rest.is_valid() and _rest.is_reversed() == (side is :bid)
+    invariant _rest.entries()
+      == if side is :bid { all[..all.size - levels.size] } else { all[levels.size..] }
+    invariant are_first_entries(levels, totals, side)
+
     if levels.size == depth { break }
-    levels.push(Level { price, quantity })
+    levels.push(Level { price: entry.key, quantity: entry.value })
   }
 
+  proof first_entries_are_best(levels, totals, orders, side, depth)
   levels
 }
 
@@ -197,6 +213,28 @@ spec fn is_best(best: Level?, orders: Orders, side: Side) -> Bool {
     }
 }
 
+pub spec fn are_best_levels(levels: [Level], orders: Orders, side: Side, depth: Int) -> Bool {
+  levels.size <= depth
+    // Each has the total of the orders at its price, and isn't empty.
+    and (every level in levels {
+      level.quantity == resting(orders, side, level.price) and level.quantity > 0
+    })
+    // The best comes first, and no price comes twice.
+    and (every j in 0..levels.size {
+      every i in 0..j { is_better(side, levels[i].price, levels[j].price) }
+    })
+    // An order is left out only if there are `depth` better levels.
+    and every _, order in orders {
+      if order.side == side and not any level in levels { level.price == order.price } {
+        levels.size == depth and every level in levels { is_better(side, level.price, order.price) }
+      }
+    }
+}
+
+spec fn is_better(side: Side, price: Price, other: Price) -> Bool {
+  if side is :bid { price > other } else { price < other }
+}
+
 spec fn crosses_any(orders: Orders, side: Side, price: Price) -> Bool {
   any _, other in orders {
     other.side != side and if side is :bid { price >= other.price } else { price <= other.price }
@@ -239,4 +277,68 @@ spec fn order_after(event: Event, id: OrderId, before: Order?) -> Order? {
 proof fn resting_counts_orders(orders: Orders, side: Side, price: Price) {
   claim resting(orders, side, price) >= 0
   claim (resting(orders, side, price) > 0) == any _, order in orders { is_at(order, side, price) }
+}
+
+// The place among the entries, which go by rising price, of the level that has `rank` better ones.
+spec fn place(totals: Totals, side: Side, rank: Int) -> Int {
+  if side is :bid { totals.entries().size - 1 - rank } else { rank }
+}
+
+spec fn are_first_entries(levels: [Level], totals: Totals, side: Side) -> Bool {
+  levels.size <= totals.entries().size and every rank, level in levels {
+    entry = totals.entries()[place(totals, side, rank)]
+    level.price == entry.key and level.quantity == entry.value
+  }
+}
+
+proof fn first_entries_are_best(
+  levels: [Level],
+  totals: Totals,
+  orders: Orders,
+  side: Side,
+  depth: Int,
+) {
+  require totals.is_valid() and totals_agree(totals, orders, side)
+  require are_first_entries(levels, totals, side)
+  require levels.size == min(depth, totals.entries().size)
+  claim are_best_levels(levels, orders, side, depth)
+
+  all = totals.entries()
+  totals.is_ascending_when_valid()
+  prove every j in 0..all.size {
+    every i in 0..j { all[i].key < all[j].key }
+  } by {
+    unfold sorted.is_ascending(all)
+  }
+
+  prove every level in levels { totals.get(level.price) == level.quantity }
+  prove every level in levels {
+    level.quantity == resting(orders, side, level.price) and level.quantity > 0
+  } by {
+    resting_counts_orders(orders, side, level.price)
+  }
+
+  prove every j in 0..levels.size {
+    every i in 0..j { is_better(side, levels[i].price, levels[j].price) }
+  }
+
+  prove every _, order in orders {
+    if order.side == side { totals.has(order.price) }
+  }
+
+  prove every _, order in orders {
+    if order.side == side and not any level in levels { level.price == order.price } {
+      levels.size == depth and every level in levels { is_better(side, level.price, order.price) }
+    }
+  } by {
+    if order.side == side {
+      at = sorted.index_of(all, order.price)
+      prove 0 <= at < all.size and all[at].key == order.price
+      rank = place(totals, side, at)
+      prove if rank < levels.size { levels[rank].price == order.price }
+      prove if rank >= levels.size {
+        every level in levels { is_better(side, level.price, order.price) }
+      }
+    }
+  }
 }

@@ -211,6 +211,56 @@ pub data PredictionReport { sequence: u64, mid: F64?, next_change: F64?, feature
 pub PredictionReport is Json { writes_null = true }
 
 pub fn State.look_up(self, query: Query) -> Report {
+  // A client reads the book's own levels, the best first.
+  claim if query is :book(depth) {
+    result is :book(report)
+      and report.sequence == @sequence
+      and book.are_best_levels(report.bids, @book.orders, :bid, depth)
+      and book.are_best_levels(report.asks, @book.orders, :ask, depth)
+  }
+
+  // No client is ever shown a crossed book.
+  claim if result is :book(report) {
+    every bid in report.bids {
+      every ask in report.asks { bid.price < ask.price }
+    }
+  }
+
+  // The imbalance that a client reads is the sum of the contributions inside that window.
+  claim if query is :imbalances {
+    result is :imbalances(report)
+      and report.sequence == @sequence
+      and report.windows.size == @windows.size
+      and every i, shown in report.windows {
+        inside = @windows[i].contributions.into_list()
+        shown.length == @windows[i].length
+          and shown.events == inside.size
+          and shown.imbalance == inside.sum()
+      }
+  }
+
+  // There's a prediction whenever the book has both sides. Paused or not, it uses the latest
+  // weights.
+  claim if query is :prediction {
+    result is :prediction(report)
+      and report.sequence == @sequence
+      and if @book.top() is Top { bid: some(_), ask: some(_) } {
+        report.features is some(known)
+          and report.next_change is some(change)
+          and identical(change, weighted_sum(@model.weights, known))
+      } else {
+        report.features is none and report.next_change is none
+      }
+  }
+
+  claim if query is :model {
+    result is :model(report)
+      and report.sequence == @sequence
+      and report.is_training == @model.is_training
+      and report.moves_learned == @model.moves_learned
+      and identical(report.weights, @model.weights)
+  }
+
   sequence = @sequence
   match query {
     :book(depth) => {
@@ -242,4 +292,11 @@ pub fn State.look_up(self, query: Query) -> Report {
       weights: @model.weights,
     })
   }
+}
+
+spec fn weighted_sum(weights: Vector, features: Vector) -> F64 {
+  weights.bias * features.bias
+    + weights.windows[0] * features.windows[0]
+    + weights.windows[1] * features.windows[1]
+    + weights.windows[2] * features.windows[2]
 }
