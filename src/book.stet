@@ -33,13 +33,29 @@ pub Book is StandIn {
   fn stand_in(self) -> List<(OrderId, Order)> { @orders.map((id, order) => (id, order)) }
 
   fn from_stand_in(take orders: List<(OrderId, Order)>) -> Book? {
+    // The orders of any book are loaded, all of them.
+    claim every saved: Book {
+      if lists(orders, saved.orders) { result is some(book) and lists(orders, book.orders) }
+    }
+
     var book = Book.new()
+    spec var done = 0
     for (id, order) in orders {
+      invariant done <= orders.size and lists(orders[..done], book.orders)
+
       book.apply(:add(id, order)) catch _ { return none }
+      spec done += 1
     }
 
     book
   }
+}
+
+// **Saving and loading** gives back the same orders, and so, by Book's claims, the same levels.
+pub proof fn books_read_back(book: Book) {
+  claim bytes.try_decode<List<(OrderId, Order)>>(bytes.encode(book.stand_in())) is some(saved)
+    and Book.from_stand_in(saved) is some(loaded)
+    and loaded.orders == book.orders
 }
 
 pub fn Book.new() -> Book {
@@ -272,6 +288,11 @@ spec fn order_after(event: Event, id: OrderId, before: Order?) -> Order? {
     }
     else => before
   }
+}
+
+spec fn lists(saved: [(OrderId, Order)], orders: Orders) -> Bool {
+  saved.size == orders.size
+    and every i, entry in orders.entry_list() { saved[i] == (entry.key, entry.value) }
 }
 
 proof fn resting_counts_orders(orders: Orders, side: Side, price: Price) {

@@ -23,6 +23,14 @@ pub type State {
 
 pub State is Bytes
 
+// **Saving and loading** gives back the same windows, and every bit of the model. The book is saved
+// through a stand-in, so it has a proof of its own, and putting the parts together is only tested.
+pub proof fn parts_read_back(state: State) {
+  claim bytes.try_decode<[Window; 3]>(bytes.encode(state.windows)) == state.windows
+  claim bytes.try_decode<Model>(bytes.encode(state.model)) is some(loaded)
+    and identical(loaded, state.model)
+}
+
 pub fn State.new() -> State {
   State {
     book: Book.new(),
@@ -48,6 +56,11 @@ pub fn run_engine(folder: Path, serve: concurrent fn() fails error.Error) {
 
 pub type Command = feed(Message) | pause | resume | reset
 pub Command is Bytes
+
+// A restart replays the very commands that were logged.
+pub proof fn commands_read_back(command: Command) {
+  claim bytes.try_decode<Command>(bytes.encode(command)) == command
+}
 
 pub type Answer = handled(sequence: u64, rejection: Rejection?) | report(Report)
 

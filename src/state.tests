@@ -163,3 +163,23 @@ test "every report agrees with a plain server, whenever clients pause, resume an
     }
   }
 }
+
+fn State.reports(self) -> List<Report> {
+  [@look_up(:book(100)), @look_up(:imbalances), @look_up(:prediction), @look_up(:model)]
+}
+
+test "a state that's saved and loaded after each command goes on just as the original does" (
+  seed: u64,
+) {
+  var original = State.new(), loaded = State.new(), rng = random.new(seed)
+  for i, event in random_events(rng.next(), 200) {
+    for command in random_controls(edit rng) + [:feed(Message { sequence: u64(i + 1), event })] {
+      expect loaded.execute(command) == original.execute(command)
+      loaded = bytes.try_decode<State>(bytes.encode(loaded)) else panic("the state didn't load")
+      expect loaded.reports() == original.reports()
+    }
+  }
+
+  expect loaded.book.orders == original.book.orders
+  expect loaded.windows == original.windows and loaded.model == original.model
+}
