@@ -128,6 +128,9 @@ pub fn Book.apply(edit self, event: Event) fails Rejection {
   // A rejected event leaves the book untouched.
   claim if fails { identical(self, old self) }
 
+  // The reason that it's given is true.
+  claim if fails reason { has_fault(old @orders, event, reason) }
+
   match event {
     :add(id, order) => {
       if @orders.has(id) { fail :duplicate_order }
@@ -269,6 +272,20 @@ pub spec fn is_acceptable(orders: Orders, event: Event) -> Bool {
     }
     :cancel(id) => orders.has(id)
     :trade(id, quantity) => orders.get(id) is some(order) and quantity <= order.quantity
+  }
+}
+
+pub spec fn has_fault(orders: Orders, event: Event, fault: Rejection) -> Bool {
+  match (fault, event) {
+    (:would_cross, :add(_, order)) => crosses_any(orders, order.side, order.price)
+    (:would_cross, :modify(id, price, _)) => {
+      orders.get(id) is some(order) and crosses_any(orders, order.side, price)
+    }
+    (:unknown_order, :modify(id, _, _) | :cancel(id) | :trade(id, _)) => not orders.has(id)
+    (:duplicate_order, :add(id, _)) => orders.has(id)
+    (:overfill, :trade(id, quantity)) => orders.get(id) is some(order) and quantity > order.quantity
+    (:book_full, :add(_, _)) => orders.size == 1_000_000  // as README.md promises
+    else => false
   }
 }
 

@@ -17,6 +17,10 @@ pub fn contribution(before: Top, after: Top) -> Int {
         + only_if(ask.price >= old_ask.price, old_ask.quantity)
   }
 
+  // It holds for an empty side too, as one with no quantity, at a price that's worse than any
+  // other.
+  claim result == inflow(:bid, before.bid, after.bid) - inflow(:ask, before.ask, after.ask)
+
   // An event away from the best prices is never counted as pressure.
   claim if before == after { result == 0 }
 
@@ -25,6 +29,17 @@ pub fn contribution(before: Top, after: Top) -> Int {
 
 spec fn only_if(condition: Bool, quantity: Int) -> Int {
   if condition { quantity } else { 0 }
+}
+
+spec fn inflow(side: Side, before: Level?, after: Level?) -> Int {
+  only_if(rank(side, after) >= rank(side, before), after?.quantity else 0)
+    - only_if(rank(side, after) <= rank(side, before), before?.quantity else 0)
+}
+
+// A better price has a higher rank.
+spec fn rank(side: Side, best: Level?) -> Int {
+  level = best else return -(1 << 32)
+  if side is :bid { Int(level.price) } else { -Int(level.price) }
 }
 
 // The quantity that joined one side's best level, or minus the quantity that left it.

@@ -83,9 +83,10 @@ pub fn State.execute(edit self, command: Command) -> Answer fails OutOfSequence 
       and (rejection is none) == book.is_acceptable(old @book.orders, message.event)
   }
 
-  // A rejected event changes nothing but the sequence number.
-  claim if succeeds and result is :handled(_, some(_)) {
-    identical(self, State { ..old self, sequence: @sequence })
+  // A rejected event is given a true reason, and changes nothing but the sequence number.
+  claim if succeeds and command is :feed(message) and result is :handled(_, some(reason)) {
+    book.has_fault(old @book.orders, message.event, reason)
+      and identical(self, State { ..old self, sequence: @sequence })
   }
 
   // An accepted event is applied to the book, and enters every window with what it did to the best
