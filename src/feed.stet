@@ -19,7 +19,33 @@ fn kind_of(code: u8) -> Kind? {
 // Returns the size of a frame that begins with this byte, or none if no frame does.
 pub fn frame_size(first_byte: u8) -> Size? { kind_of(first_byte)?.size }
 
+// The table in README.md.
+spec fn layout(message: Message) -> [u8] {
+  sequence = big_endian_bytes(message.sequence, 8)
+  match message.event {
+    :add(id, order) => {
+      [1]
+        + sequence
+        + big_endian_bytes(id, 8)
+        + [if order.side is :bid { 0 } else { 1 }]
+        + big_endian_bytes(order.price, 4)
+        + big_endian_bytes(order.quantity, 4)
+    }
+    :modify(id, price, quantity) => {
+      [2]
+        + sequence
+        + big_endian_bytes(id, 8)
+        + big_endian_bytes(price, 4)
+        + big_endian_bytes(quantity, 4)
+    }
+    :cancel(id) => [3] + sequence + big_endian_bytes(id, 8)
+    :trade(id, quantity) => [4] + sequence + big_endian_bytes(id, 8) + big_endian_bytes(quantity, 4)
+  }
+}
+
 pub fn encode(message: Message) -> List<u8> {
+  claim result == layout(message)
+
   match message.event {
     :add(id, order) => {
       var frame = header(:add, message.sequence, id)
@@ -52,9 +78,28 @@ fn header(kind: Kind, sequence: u64, id: u64) -> List<u8> {
 
 // Returns none unless `frame` is exactly one well-formed message.
 pub fn decode(frame: [u8]) -> Message? {
+  claim never panics
+  claim if result is some(message) { frame == layout(message) }
+  claim every message: Message {
+    if frame == layout(message) { result == message }
+  }
+
   kind = try kind_of(try frame.first())
   if frame.size != kind.size { return none }
   id = try frame.be64(9)
+  proof reads_u64(frame, 1)
+  proof reads_u64(frame, 9)
+  proof reads_u32(frame, 17)
+  proof reads_u32(frame, 18)
+  proof reads_u32(frame, 21)
+  proof reads_u32(frame, 22)
+  prove frame[..17] == [kind.code] + frame[1..9] + frame[9..17]
+  prove if kind is :add {
+    frame == frame[..17] + [frame[17]] + frame[18..22] + frame[22..26]
+  }
+
+  prove if kind is :modify { frame == frame[..17] + frame[17..21] + frame[21..25] }
+  prove if kind is :trade { frame == frame[..17] + frame[17..21] }
   event: Event = match kind {
     :add => {
       side = try side_at(frame, 17)
@@ -66,6 +111,20 @@ pub fn decode(frame: [u8]) -> Message? {
   }
 
   Message { sequence: try frame.be64(1), event }
+}
+
+proof fn reads_u64(frame: [u8], at: Size) {
+  require frame.size <= 26
+  claim if frame.be64(at) is some(n) { frame[at..at + 8] == big_endian_bytes(n, 8) }
+
+  if frame.be64(at) is some(n) { big_endian_order(frame[at..at + 8], big_endian_bytes(n, 8)) }
+}
+
+proof fn reads_u32(frame: [u8], at: Size) {
+  require frame.size <= 26
+  claim if frame.be32(at) is some(n) { frame[at..at + 4] == big_endian_bytes(n, 4) }
+
+  if frame.be32(at) is some(n) { big_endian_order(frame[at..at + 4], big_endian_bytes(n, 4)) }
 }
 
 fn side_at(frame: [u8], at: Size) -> Side? {
@@ -87,6 +146,15 @@ pub proof fn messages_read_back(message: Message) {
 
 // Returns true unless `input` is empty, or is the start of a frame whose rest is still to come.
 pub fn has_frame(input: [u8]) -> Bool {
+  // A whole message is never overlooked, and part of one is never mistaken for a malformed frame.
+  claim every message: Message {
+    if layout(message).is_prefix_of(input) { result }
+  }
+
+  claim every message: Message {
+    if input.is_prefix_of(layout(message)) and input.size < layout(message).size { not result }
+  }
+
   first_byte = input.first() else return false
   size = frame_size(first_byte) else return true
   size <= input.size
@@ -95,11 +163,21 @@ pub fn has_frame(input: [u8]) -> Bool {
 // Removes the whole messages from the front of `input`, up to the first malformed one. So if
 // `has_frame(input)` is still true afterward, that frame is malformed.
 pub fn take_messages(edit input: List<u8>) -> List<Message> {
+  claim never panics
+
+  // No message is invented, dropped or reordered, and the rest of the input is kept.
+  claim old input == result.flat_map(message => layout(message)) + input
+
+  // No whole message is left waiting.
+  claim every message: Message { not layout(message).is_prefix_of(input) }
+
   var messages = List<Message>(), at: Size = 0
   while input.get(at) is some(first_byte)
       and frame_size(first_byte) is some(size)
       and input.slice(at, at + size) is some(frame)
       and decode(frame) is some(message) {
+    invariant at <= input.size and input[..at] == messages.flat_map(each => layout(each))
+
     messages.push(message)
     at += size
   }
