@@ -16,7 +16,11 @@ pub data Top { bid: Level?, ask: Level? }
 // It's a whole number of half ticks, so the float is exact.
 pub fn Top.mid(self) -> F64? { F64(Int((try @bid).price) + (try @ask).price) / 2.0 }
 
-pub fn Top.depth(self) -> Int? { (try @bid).quantity + (try @ask).quantity }
+pub fn Top.depth(self) -> Int? {
+  proved require @fits()
+
+  (try @bid).quantity + (try @ask).quantity
+}
 
 pub type Book { pub readonly orders: Orders, bids: Totals, asks: Totals }
   // **Never crossed.** Every resting bid is below every resting ask.
@@ -67,6 +71,7 @@ pub fn Book.new() -> Book {
 pub fn Book.top(self) -> Top {
   claim is_best(result.bid, @orders, :bid) and is_best(result.ask, @orders, :ask)
   claim if result.bid is some(bid) and result.ask is some(ask) { bid.price < ask.price }
+  claim result.fits()
 
   Top { bid: best_level(@bids, @orders, :bid), ask: best_level(@asks, @orders, :ask) }
 }
@@ -74,6 +79,7 @@ pub fn Book.top(self) -> Top {
 fn best_level(totals: Totals, orders: Orders, side: Side) -> Level? {
   proved require totals.is_valid() and totals_agree(totals, orders, side)
   claim is_best(result, orders, side)
+  claim if orders.size <= max_orders { fits(result) }
 
   // No order on this side is missing from the totals, so none can be better than their best.
   prove every _, order in orders {
@@ -81,6 +87,7 @@ fn best_level(totals: Totals, orders: Orders, side: Side) -> Level? {
   }
 
   best = try if side is :bid { totals.last() } else { totals.first() }
+  proof resting_counts_orders(orders, side, best.key)
   Level { price: best.key, quantity: best.value }
 }
 
@@ -192,6 +199,7 @@ fn Book.remove(edit self, id: OrderId) {
     other == id or @orders.get(other) == (old @orders).get(other)
   }
 
+  proof resting_counts_orders(@orders, @orders[id].side, @orders[id].price)
   order = @orders.swap_remove(id) else panic("the order is in the book")
   match order.side {
     :bid => change_total(edit @bids, order.price, -Int(order.quantity))
@@ -219,6 +227,13 @@ spec fn totals_agree(totals: Totals, orders: Orders, side: Side) -> Bool {
   every price: Price {
     (totals.get(price) else 0) == resting(orders, side, price) and totals.get(price) != 0
   }
+}
+
+pub spec fn Top.fits(self) -> Bool { fits(@bid) and fits(@ask) }
+
+// A level is never empty, and has at most a million u32s.
+pub spec fn fits(best: Level?) -> Bool {
+  if best is some(level) { 0 < level.quantity < 1 << 52 } else { true }
 }
 
 spec fn is_best(best: Level?, orders: Orders, side: Side) -> Bool {
@@ -314,6 +329,7 @@ spec fn lists(saved: [(OrderId, Order)], orders: Orders) -> Bool {
 
 proof fn resting_counts_orders(orders: Orders, side: Side, price: Price) {
   claim resting(orders, side, price) >= 0
+  claim resting(orders, side, price) <= orders.size * u32.max_value()
   claim (resting(orders, side, price) > 0) == any _, order in orders { is_at(order, side, price) }
 }
 

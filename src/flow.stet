@@ -7,6 +7,8 @@ import ./event { Side }
 // Returns what one event adds to the imbalance, given the best levels before and after it. Buying
 // pressure is positive.
 pub fn contribution(before: Top, after: Top) -> Int {
+  proved require before.fits() and after.fits()
+
   // This is the paper's formula, for a book with two sides.
   claim if (before.bid, after.bid, before.ask, after.ask)
       is (some(old_bid), some(bid), some(old_ask), some(ask)) {
@@ -44,6 +46,8 @@ spec fn rank(side: Side, best: Level?) -> Int {
 
 // The quantity that joined one side's best level, or minus the quantity that left it.
 fn pressure(side: Side, before: Level?, after: Level?) -> Int {
+  proved require book.fits(before) and book.fits(after)
+
   was = before else return after?.quantity else 0
   now = after else return -was.quantity
   if now.price == was.price { return now.quantity - was.quantity }

@@ -3,6 +3,7 @@
 import bytes { Bytes }
 import error
 import json { Json }
+import sorted
 import server/state_machine
 import ./book { Book, Level, Top }
 import ./event { Message, Rejection }
@@ -69,6 +70,10 @@ pub type OutOfSequence = duplicate(last: u64) | gap(last: u64)
 
 // Every change goes through here, whether it's new or is being replayed from the log.
 pub fn State.execute(edit self, command: Command) -> Answer fails OutOfSequence {
+  // A panic would end the server, and end it again at each replay. The exceptions are a window's
+  // sum, which is tested at its largest, and counts that go up by one.
+  claim never panics except [Window.push, Model.observe, sorted.SortedMap.count_one_more]
+
   // **Once, in order.** Only the next message is handled, and any other changes nothing.
   claim succeeds == is_due(command, old @sequence)
   claim if fails { identical(self, old self) }
@@ -184,6 +189,8 @@ fn State.handle(edit self, message: Message) -> Rejection? fails OutOfSequence {
 
 // There's nothing to predict unless the book has both sides.
 fn features(windows: [Window; 3], top: Top) -> Vector? {
+  proved require top.fits()
+
   model.features(
     [windows[0].imbalance, windows[1].imbalance, windows[2].imbalance],
     try top.depth(),
@@ -225,6 +232,8 @@ pub data PredictionReport { sequence: u64, mid: F64?, next_change: F64?, feature
 pub PredictionReport is Json { writes_null = true }
 
 pub fn State.look_up(self, query: Query) -> Report {
+  claim never panics
+
   // A client reads the book's own levels, the best first.
   claim if query is :book(depth) {
     result is :book(report)
