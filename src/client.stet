@@ -14,6 +14,17 @@ pub fn has_request(input: [u8]) -> Bool { input.has('\n') or input.size > max_li
 
 // Removes the first line from `input`, if all of it has arrived.
 pub fn take_request(edit input: List<u8>) -> Request {
+  claim never panics
+
+  // A request takes just its own line, and an unfinished line is kept whole.
+  claim if result is :call(_) {
+    (old input).find('\n') is some(end) and end <= 256 and input == (old input)[end + 1..]
+  } else {
+    input == old input
+  }
+
+  claim (result is :incomplete) == (not (old input).has('\n') and old input.size <= 256)
+
   if not has_request(input) { return :incomplete }
   end = input.find_or_end('\n')
   if end > max_line_size { return :malformed }

@@ -8,6 +8,15 @@ test "features are relative to the depth" {
   expect features([10, -30, 0], 10) == Vector { bias: 1.0, windows: [0.5, -0.75, 0.0] }
 }
 
+type Depth = Int where it > 0
+
+// The learning rate relies on this bound.
+test "a feature has its imbalance's sign, and is at most 1" (imbalances: [Int; 3], depth: Depth) {
+  for i, x in features(imbalances, depth).windows {
+    expect x.abs() <= 1.0 and (x > 0.0) == (imbalances[i] > 0) and (x < 0.0) == (imbalances[i] < 0)
+  }
+}
+
 test "a move trains on every prediction since the last one" {
   var model = Model.new()
   model.observe(only_first(1.0), 0.0)

@@ -267,12 +267,13 @@ pub fn State.look_up(self, query: Query) -> Report {
   claim if query is :prediction {
     result is :prediction(report)
       and report.sequence == @sequence
-      and if @book.top() is Top { bid: some(_), ask: some(_) } {
-        report.features is some(known)
+      and if @book.top() is Top { bid: some(bid), ask: some(ask) } {
+        report.mid == F64(Int(bid.price) + ask.price) / 2.0
+          and report.features is some(known)
           and report.next_change is some(change)
           and identical(change, weighted_sum(@model.weights, known))
       } else {
-        report.features is none and report.next_change is none
+        report.mid is none and report.features is none and report.next_change is none
       }
   }
 
