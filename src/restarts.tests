@@ -135,6 +135,17 @@ test "an event that can't be saved isn't acknowledged, and no later one gets ahe
   })
 }
 
+test "a feed can find out where to resume while the disk is full, since that saves nothing" {
+  events = random_events(4, 40)
+  with_server(() => {
+    _ = replay(events, 0, 20)
+    set_disk_fault(:full)
+    expect replay(events, 0, 1) == [Ack { status: duplicate, last_saved: 20 }]
+    expect replay(events, 30, 31) == [Ack { status: gap, last_saved: 20 }]
+    expect replay(events, 20, 21) == [Ack { status: unavailable, last_saved: 0 }]
+  })
+}
+
 test "a pause or a reset that can't be saved isn't reported as done" {
   events = random_events(4, 100)
   with_server(() => {

@@ -119,7 +119,7 @@ test "a malformed message closes the feed, after the messages before it are ackn
 
 test "a message that's cut off isn't applied" {
   input = frames([add(1, :bid, 99, 5), :cancel(1)])
-  steps = [send(input[..input.size - 1]), Step { action: :shutdown }]
+  steps = [send(input[..input.size - each(1..17)]), Step { action: :shutdown }]
   heard = play([peer("feed", feed_port, 100, steps), reader()])
   expect heard[0].acks() == [(0, 1), (9, 0)] and heard[0].was_closed()
   expect heard[1].lines() == [one_bid]
@@ -276,4 +276,36 @@ test "a connection is closed after a minute of not reading its replies" {
   heard = play(peers, lasting: 2m)
   expect heard[1].was_closed() == (stall > 1m)
   expect (heard[1].lines().size == 60) == (stall < 1m)
+}
+
+// Their acknowledgments are more than the server will buffer.
+fn flood() -> List<u8> { frames(List.filled(200_000, Event.cancel(1))) }
+
+test "the server stops reading from a feed that doesn't read its acknowledgments" {
+  deaf = peer("feed", feed_port, 100, [Step { action: :limit_reads(0, 1) }, send(flood())])
+  outcome = with_peers(30s, [], [deaf], (_, _) => [], run_server)
+  expect outcome.unfinished_steps.size == 1
+}
+
+test "a shutdown acknowledges all that's saved to a feed that's behind with its reading"
+    with Signal = FakeSignal { at_ms: 10_000 } {
+  behind = peer("feed", feed_port, 100, [
+    Step { action: :limit_reads(0, 1) },
+    send(flood()),
+    Step { after_ms: 11_000, action: :limit_reads(1 << 20, 1) },
+  ])
+  var heard = Heard {}
+  _ = with_peers(30s, [], [behind], (_, received) => {
+    heard.bytes.extend(received)
+    received.clear()
+    []
+  }, run_server)
+
+  with Engine = state_machine.new() {
+    state.run_engine("data", () => {
+      :model(saved) = state_machine.look_up(Engine, :model) else panic("wrong report")
+      expect 100_000 < saved.sequence < 200_000
+      expect heard.acks() == List.filled_by(Int(saved.sequence), i => (2, i + 1))
+    })
+  }
 }

@@ -1,6 +1,6 @@
 import random
-import ./event { Event, Side }
-import ./plain_market { PlainBook, plain_contribution, random_events }
+import ./event { Event, Price, Side }
+import ./plain_market { PlainBook, add, plain_contribution, random_events }
 
 // Gives the state an event as its next message, and returns true if it was accepted.
 fn State.accepts(edit self, event: Event) -> Bool {
@@ -139,6 +139,17 @@ test "the weights agree with a plain trainer, through a pause and a reset" {
   }
 
   expect plain.trainer.moves > 100
+}
+
+type AskPrice = Price where it > 0  // It's above a bid at 0.
+
+test "a move of any size is learned in full" (from: AskPrice, to: AskPrice) {
+  var state = State.new()
+  for event in [add(1, :bid, 0, 1), add(2, :ask, from, 1), :modify(2, to, 1)] {
+    expect state.accepts(event)
+  }
+
+  expect state.model.weights.bias == 0.01 * (F64(Int(to) - from) / 2.0)
 }
 
 // Often there's none. The rest include repeats, and a pause and a resume with no event between.
