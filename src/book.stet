@@ -1,4 +1,6 @@
 // The limit order book: the resting orders, and the total quantity at each price.
+part proofs/book
+
 import bytes { Bytes }
 import sorted { SortedMap }
 import ./event { Event, Order, OrderId, Price, Quantity, Rejection, Side }
@@ -87,7 +89,6 @@ fn best_level(totals: Totals, orders: Orders, side: Side) -> Level? {
   }
 
   best = try if side is :bid { totals.last() } else { totals.first() }
-  proof resting_counts_orders(orders, side, best.key)
   Level { price: best.key, quantity: best.value }
 }
 
@@ -110,9 +111,10 @@ fn best_levels(totals: Totals, orders: Orders, side: Side, depth: Size) -> List<
   var levels = List<Level>()
   for entry in best_first {
     invariant levels.size <= depth and levels.size <= all.size
-    invariant _rest.is_valid() and _rest.is_reversed() == (side is :bid)
     invariant _rest.entries()
       == if side is :bid { all[..all.size - levels.size] } else { all[levels.size..] }
+
+    // So far, the levels are a copy of the entries at the best end.
     invariant are_first_entries(levels, totals, side)
 
     if levels.size == depth { break }
@@ -325,74 +327,4 @@ spec fn order_after(event: Event, id: OrderId, before: Order?) -> Order? {
 spec fn lists(saved: [(OrderId, Order)], orders: Orders) -> Bool {
   saved.size == orders.size
     and every i, entry in orders.entry_list() { saved[i] == (entry.key, entry.value) }
-}
-
-proof fn resting_counts_orders(orders: Orders, side: Side, price: Price) {
-  claim resting(orders, side, price) >= 0
-  claim resting(orders, side, price) <= orders.size * u32.max_value()
-  claim (resting(orders, side, price) > 0) == any _, order in orders { is_at(order, side, price) }
-}
-
-// The place among the entries, which go by rising price, of the level that has `rank` better ones.
-spec fn place(totals: Totals, side: Side, rank: Int) -> Int {
-  if side is :bid { totals.entries().size - 1 - rank } else { rank }
-}
-
-spec fn are_first_entries(levels: [Level], totals: Totals, side: Side) -> Bool {
-  levels.size <= totals.entries().size and every rank, level in levels {
-    entry = totals.entries()[place(totals, side, rank)]
-    level.price == entry.key and level.quantity == entry.value
-  }
-}
-
-proof fn first_entries_are_best(
-  levels: [Level],
-  totals: Totals,
-  orders: Orders,
-  side: Side,
-  depth: Int,
-) {
-  require totals.is_valid() and totals_agree(totals, orders, side)
-  require are_first_entries(levels, totals, side)
-  require levels.size == min(depth, totals.entries().size)
-  claim are_best_levels(levels, orders, side, depth)
-
-  all = totals.entries()
-  totals.is_ascending_when_valid()
-  prove every j in 0..all.size {
-    every i in 0..j { all[i].key < all[j].key }
-  } by {
-    unfold sorted.is_ascending(all)
-  }
-
-  prove every level in levels { totals.get(level.price) == level.quantity }
-  prove every level in levels {
-    level.quantity == resting(orders, side, level.price) and level.quantity > 0
-  } by {
-    resting_counts_orders(orders, side, level.price)
-  }
-
-  prove every j in 0..levels.size {
-    every i in 0..j { is_better(side, levels[i].price, levels[j].price) }
-  }
-
-  prove every _, order in orders {
-    if order.side == side { totals.has(order.price) }
-  }
-
-  prove every _, order in orders {
-    if order.side == side and not any level in levels { level.price == order.price } {
-      levels.size == depth and every level in levels { is_better(side, level.price, order.price) }
-    }
-  } by {
-    if order.side == side {
-      at = sorted.index_of(all, order.price)
-      prove 0 <= at < all.size and all[at].key == order.price
-      rank = place(totals, side, at)
-      prove if rank < levels.size { levels[rank].price == order.price }
-      prove if rank >= levels.size {
-        every level in levels { is_better(side, level.price, order.price) }
-      }
-    }
-  }
 }

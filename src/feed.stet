@@ -87,19 +87,7 @@ pub fn decode(frame: [u8]) -> Message? {
   kind = try kind_of(try frame.first())
   if frame.size != kind.size { return none }
   id = try frame.be64(9)
-  proof reads_u64(frame, 1)
-  proof reads_u64(frame, 9)
-  proof reads_u32(frame, 17)
-  proof reads_u32(frame, 18)
-  proof reads_u32(frame, 21)
-  proof reads_u32(frame, 22)
-  prove frame[..17] == [kind.code] + frame[1..9] + frame[9..17]
-  prove if kind is :add {
-    frame == frame[..17] + [frame[17]] + frame[18..22] + frame[22..26]
-  }
-
-  prove if kind is :modify { frame == frame[..17] + frame[17..21] + frame[21..25] }
-  prove if kind is :trade { frame == frame[..17] + frame[17..21] }
+  proof is_its_fields(frame, kind)
   event: Event = match kind {
     :add => {
       side = try side_at(frame, 17)
@@ -113,18 +101,28 @@ pub fn decode(frame: [u8]) -> Message? {
   Message { sequence: try frame.be64(1), event }
 }
 
-proof fn reads_u64(frame: [u8], at: Size) {
-  require frame.size <= 26
-  claim if frame.be64(at) is some(n) { frame[at..at + 8] == big_endian_bytes(n, 8) }
+// A frame has no bytes but its fields', and each number has only one spelling.
+proof fn is_its_fields(frame: [u8], kind: Kind) {
+  require frame.size == kind.size
+  claim if kind is :add {
+    frame == frame[..17] + [frame[17]] + frame[18..22] + frame[22..26]
+  }
 
-  if frame.be64(at) is some(n) { big_endian_order(frame[at..at + 8], big_endian_bytes(n, 8)) }
+  claim if kind is :modify { frame == frame[..17] + frame[17..21] + frame[21..25] }
+  claim if kind is :trade { frame == frame[..17] + frame[17..21] }
+  claim spells_u64(frame, 1) and spells_u64(frame, 9)
+  claim spells_u32(frame, 17)
+    and spells_u32(frame, 18)
+    and spells_u32(frame, 21)
+    and spells_u32(frame, 22)
 }
 
-proof fn reads_u32(frame: [u8], at: Size) {
-  require frame.size <= 26
-  claim if frame.be32(at) is some(n) { frame[at..at + 4] == big_endian_bytes(n, 4) }
+spec fn spells_u64(frame: [u8], at: Int) -> Bool {
+  at + 8 > frame.size or frame[at..at + 8] == big_endian_bytes(big_endian(frame[at..at + 8]), 8)
+}
 
-  if frame.be32(at) is some(n) { big_endian_order(frame[at..at + 4], big_endian_bytes(n, 4)) }
+spec fn spells_u32(frame: [u8], at: Int) -> Bool {
+  at + 4 > frame.size or frame[at..at + 4] == big_endian_bytes(big_endian(frame[at..at + 4]), 4)
 }
 
 fn side_at(frame: [u8], at: Size) -> Side? {
