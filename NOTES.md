@@ -21,7 +21,10 @@
 - A duplicate is recognized by its number alone. Its acknowledgment doesn't say whether the first copy was accepted or rejected.
 - Nothing clears the book. Between days, the feed has to cancel the orders that are left.
 - During a pause, the book, the windows and the prediction stay current. Moves that happen then are never learned.
+- A second `pause` or `resume` changes nothing. Neither forgets the predictions since the last move, so a pause in which the mid price doesn't move has no effect on what's learned.
 - A reset zeroes the weights and `moves_learned`. It keeps the book, the windows, the sequence number and a pause.
 - If a side of the book empties, the predictions since the last move aren't trained on. Every other move is learned at its full size, however large.
 - Each port takes 200 connections, and closes any more. A connection is closed after an hour of silence, or a minute of not reading its replies.
 - A request that's cut off by the end of its connection is malformed, so a client's last line needs its newline. A line has at most 256 bytes.
+- The exit code is 2 for a bad option, 3 if the data is in use, 4 if it's damaged, and 1 for any other failure. Damaged data is left as it is.
+- After a crash, damage to the very last write can't be told from a write that was cut off. Its events are dropped, with a line in the log, and the feed has to send them again.

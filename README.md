@@ -65,11 +65,27 @@ Any other line gets `{"error":"bad_request"}`, and the connection closes. After 
 An event's contribution is the quantity that it adds at the best bid or takes from the best ask, less the reverse, as in Cont, Kukanov and Stoikov, "The Price Impact of Order Book Events". The features are a constant 1 and, for each window, `imbalance / (|imbalance| + depth)`, where depth is the quantity at the two best levels. Each time the mid price moves, the weights take one gradient step of rate 0.01 on the mean squared error of the predictions since its last move.
 
 ## What's proved
-- Every resting bid is below every resting ask. An event is rejected exactly when it would cross the book or has one of the other faults above, and then the book, the windows and the model are untouched.
-- An accepted event changes just the order that it names, as it says. The best bid and ask that the imbalances use are the real ones, with the total of their orders.
-- Each window's imbalance is the sum of the contributions inside it. Each accepted event enters every window, and pushes out only the oldest. While the book has both sides, a contribution is the paper's formula.
-- Decoding an encoded feed message gives back the same message, and no input makes the decoder crash.
-- Only the message with the next number is handled, and any other changes nothing.
-- While training is paused, no message changes the weights.
+These hold of every command that the engine runs or replays, and every query that it answers.
 
-The rest is only tested. That includes restarts (after simulated kills, power cuts and disk faults, and a real kill with a full book), the features and training, contributions when a side is empty, splitting a stream into messages and passing them to those rules, which status a rejection gets, and the replies that clients see. Saved books and windows are also checked against their rules each time they're loaded.
+- **The book.** Every resting bid is below every resting ask. An event is rejected exactly when it would cross the book or has one of the other faults above. The reason that it's given is true, and the book, the windows and the model are untouched. An accepted event changes just the order that it names, as it says.
+- **The windows.** Each one's imbalance is the sum of the contributions inside it. Each accepted event enters every window, and pushes out only the oldest. A contribution is the paper's formula on the real best bid and ask, with an empty side as no quantity at the worst price.
+- **Order.** Only the message with the next number is handled. Any other changes nothing, and is rightly called a duplicate or a gap, with the last number that was handled.
+- **Training.** A message can change the weights only if training is on and it moves the mid price, and each such move adds one to `moves_learned`. The step that the weights take is only tested.
+- **Clients' commands.** `pause`, `resume` and `reset` leave the book, the windows and the sequence number alone. `pause` always turns training off, `resume` turns it on, and neither changes anything else. `reset` zeroes the model and keeps a pause.
+- **Clients' reads.** The levels are the book's best, in order, with the totals of their orders, none skipped, and never crossed. The imbalances and the weights are the current ones. While the book has both sides, paused or not, `mid` is halfway between them and `next_change` is the weights times the features shown. Working out the features is only tested.
+
+These are proved of the formats.
+
+- **The feed.** Decoding an encoded message gives back the same message, and the decoder accepts exactly the layouts above. The messages that are taken from a connection's input are just the whole ones at its front, in order, and the rest is kept. A client's request likewise takes just its own line. No input makes either reader crash.
+- **Saving.** The book's orders, the windows, every bit of the model and each logged command load as they were saved. That's proved of each part. The snapshot that holds them together, with the sequence number, is only tested.
+
+No query can crash the engine. Nor can a command, except in the code that adds to a window or trains the model, or by overflowing a 64-bit count. That code is tested with the largest values. All the proofs assume that memory doesn't run out.
+
+## What's checked at run time
+Saved data is checked each time it's loaded: its checksums, that the book isn't crossed and repeats no id, and that each window is within its length and adds up. If it fails, the server exits with code 4.
+
+## What's only tested
+- Restarts, after simulated kills, power cuts and disk faults, and a real kill with a full book. So is the refusal of damaged data.
+- The features and the weights, against a plain version of the server, through pauses and resets.
+- All that's between the sockets and the engine: passing requests to it and its replies back, what a client's words mean, the status numbers and the JSON, the default depth, timeouts, quotas and peers that read slowly.
+- That the windows' lengths are 10, 100 and 1,000.
