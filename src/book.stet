@@ -39,6 +39,8 @@ pub Book is StandIn {
   fn stand_in(self) -> List<(OrderId, Order)> { @orders.map((id, order) => (id, order)) }
 
   fn from_stand_in(take orders: List<(OrderId, Order)>) -> Book? {
+    claim never panics except [sorted.SortedMap.count_one_more]
+
     // The orders of any book are loaded, all of them.
     claim every saved: Book {
       if lists(orders, saved.orders) { result is some(book) and lists(orders, book.orders) }

@@ -144,6 +144,8 @@ pub proof fn messages_read_back(message: Message) {
 
 // Returns true unless `input` is empty, or is the start of a frame whose rest is still to come.
 pub fn has_frame(input: [u8]) -> Bool {
+  claim never panics
+
   // A whole message is never overlooked, and part of one is never mistaken for a malformed frame.
   claim every message: Message {
     if layout(message).is_prefix_of(input) { result }

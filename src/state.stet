@@ -150,6 +150,8 @@ pub fn State.execute(edit self, command: Command) -> Answer fails OutOfSequence 
 
 // The engine calls this first, so that a message that's out of sequence isn't logged.
 fn State.precheck(self, command: Command) fails OutOfSequence {
+  claim never panics
+
   // It refuses just what `execute` would, and for the same reason.
   claim succeeds == is_due(command, @sequence)
   claim if fails :duplicate(last) { last == @sequence and has_been_handled(command, last) }
