@@ -117,6 +117,16 @@ test "a malformed message closes the feed, after the messages before it are ackn
   expect heard[1].lines() == [one_bid]
 }
 
+test "a feed that's behind with its reading, and still sending, hears of a malformed message" {
+  steps = [
+    Step { action: :limit_reads(900, 100) },
+    send(frames(List.filled(5000, Event.cancel(1))) + [u8(0)]),
+    Step { after_ms: 3000, action: :send(frame(5001, :cancel(1))) },
+  ]
+  acks = play([peer("feed", feed_port, 100, steps)])[0].acks()
+  expect acks.size == 5001 and acks.last() == (9, 0)
+}
+
 test "a message that's cut off isn't applied" {
   input = frames([add(1, :bid, 99, 5), :cancel(1)])
   steps = [send(input[..input.size - each(1..17)]), Step { action: :shutdown }]
