@@ -1,14 +1,14 @@
 // Scripted peers talk to the loop and the real engine, on a simulated network and disk.
 import fake_net
 import json
-import system { FakeDisk }
+import system { FakeDisk, FakeEnv }
 import test_peers { Client, Step, with_peers }
 import server/fakes { FakeSignal }
 import ./event { Event, Message }
 import ./feed
 import ./plain_market { add }
 
-with fake_net, Fs, Disk, FileInfo, FileControl = FakeDisk.new()
+with fake_net, Env = FakeEnv.new(), Fs, Disk, FileInfo, FileControl = FakeDisk.new()
 
 // Otherwise a test would be sent SIGTERM after 100 s.
 with Signal = FakeSignal { at_ms: 24h.ms() }
@@ -40,7 +40,7 @@ fn Heard.acks(self) -> List<(Int, Int)> {
 
 fn Heard.lines(self) -> List<Text> { @bytes.utf8_lossy().lines().map(line => copy line) }
 
-fn play(peers: [Client], lasting: Duration = 30s) -> List<Heard> {
+fn play(peers: [Client], lasting: Duration = 30s, must_finish: Bool = true) -> List<Heard> {
   var heard = peers.map(_ => Heard {})
   outcome = with_peers(lasting, [], peers, (event, received) => {
     edit peer = heard[peers.find_where(peer => peer.name == event.peer) else panic("no such peer")]
@@ -50,7 +50,7 @@ fn play(peers: [Client], lasting: Duration = 30s) -> List<Heard> {
     []
   }, run_server)
 
-  expect outcome.unfinished_steps.is_empty()
+  if must_finish { expect outcome.unfinished_steps.is_empty() }
   heard
 }
 
@@ -69,6 +69,8 @@ fn frames(events: [Event]) -> List<u8> {
 // A client that reads the book once the other peers are done.
 fn reader() -> Client { peer("reader", client_port, 20_000, [send("book\n")]) }
 
+const bad_request = `{"error":"bad_request"}`
+const no_orders = `{"type":"book","sequence":0,"bids":[],"asks":[]}`
 const one_bid = `{"type":"book","sequence":1,"bids":[{"price":99,"quantity":5}],"asks":[]}`
 
 test "each rejection has its own status, and leaves the book as it was" {
@@ -127,6 +129,44 @@ test "a feed that's behind with its reading, and still sending, hears of a malfo
   expect acks.size == 5001 and acks.last() == (9, 0)
 }
 
+type Count = Int where 0 <= it <= 200
+type BytesPerSecond = Int where 50 <= it <= 1000
+type Seconds = Int where 0 <= it <= 600
+
+// How a peer's requests end. After a malformed one, it may wait and send more.
+type Finish = shutdown | cut_off | malformed(waits: [Seconds; 2])
+
+test "however its requests end, a peer that keeps reading gets every reply" (
+  role: Role,
+  count: Count,
+  pace: BytesPerSecond,
+  finish: Finish,
+) {
+  (port, request, reply, complaint) = match role {
+    :feed => (
+      feed_port,
+      frame(0, :cancel(1)),
+      feed.encode_ack(:duplicate, 0),
+      feed.encode_ack(:malformed, 0),
+    )
+    :client =>
+      (client_port, copy "book\n".bytes, concat([no_orders, "\n"]), concat([bad_request, "\n"]))
+  }
+
+  last_steps: List<Step> = match finish {
+    :shutdown => [Step { action: :shutdown }]
+    :cut_off => [send(request[..1]), Step { action: :shutdown }]
+    :malformed(waits) =>
+      [send("?\n")] + waits.map(wait => Step { after_ms: wait * 1000, action: :send(request) })
+  }
+
+  steps = [Step { action: :limit_reads(pace, 1000) }, send(List.filled(count, request).join([]))]
+  heard = play([peer("slow", port, 100, steps + last_steps)], lasting: 30m, must_finish: false)
+  replies = List.filled(count, reply).join([])
+  expect heard[0].bytes == if finish is :shutdown { replies } else { replies + complaint }
+  expect heard[0].was_closed()
+}
+
 test "a message that's cut off isn't applied" {
   input = frames([add(1, :bid, 99, 5), :cancel(1)])
   steps = [send(input[..input.size - each(1..17)]), Step { action: :shutdown }]
@@ -158,7 +198,7 @@ test "a line may have 256 bytes, and a longer one is refused without waiting for
     peer("too long", client_port, 100, [send("model".pad_end(257))]),
   ])
   expect heard[0].lines()[0].starts_with(`{"type":"model"`) and not heard[0].was_closed()
-  expect heard[1].lines() == [`{"error":"bad_request"}`] and heard[1].was_closed()
+  expect heard[1].lines() == [bad_request] and heard[1].was_closed()
 }
 
 test "a client reads the imbalances, which leave out rejected events" {
@@ -237,7 +277,7 @@ test "a request that's cut off isn't run" {
     peer("client", client_port, 100, [send("pause"), Step { action: :shutdown }]),
     peer("other", client_port, 1000, [send("model\n")]),
   ])
-  expect heard[0].lines() == [`{"error":"bad_request"}`] and heard[0].was_closed()
+  expect heard[0].lines() == [bad_request] and heard[0].was_closed()
   expect heard[1].lines()[0].contains(`"is_training":true`)
 }
 
