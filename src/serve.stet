@@ -97,7 +97,10 @@ fn Server.send_replies(edit self, key: Int) {
   edit session = @sessions.get(key) else panic("replies are only sent to an open session")
   if @sockets.send(key, session.held_replies) is not :full { session.held_replies = [] }
   @sockets.pause(key, session.is_behind())
-  if session.is_finished() { @sockets.close(key) }
+
+  // The peer has to close its own side. Once a socket is closed, any more input resets it, and that
+  // loses the replies that are still on their way.
+  if session.is_finished() { @sockets.shutdown(key) }
 }
 
 fn Server.close_all(edit self) {

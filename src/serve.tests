@@ -300,6 +300,14 @@ test "each port takes 200 connections, and has room again when one closes" {
   expect heard.count(peer => not peer.was_closed()) == 200
 }
 
+test "a peer that sent a malformed request gives up its place by closing, or by an hour of silence" {
+  (closes, later_ms) = each((true, 3000), (false, 61m.ms()))
+  closing: List<Step> = if closes { [Step { after_ms: 1000, action: :close }] } else { [] }
+  crowd = List.filled_by(200, i => peer("bad {i}", client_port, 100 + i, [send("?\n")] + closing))
+  heard = play([peer("later", client_port, later_ms, [send("book\n")])] + crowd, lasting: 62m)
+  expect heard[0].lines() == [no_orders]
+}
+
 test "a connection is closed after an hour of silence, counted from its last request" {
   (port, request) = each((feed_port, frame(0, :cancel(1))), (client_port, copy "model\n".bytes))
   peers = [

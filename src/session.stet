@@ -24,7 +24,10 @@ pub type Ending = finished | malformed
 
 pub fn Session.new(role: Role) -> Session { Session { role } }
 
-pub fn Session.receive(edit self, bytes: [u8]) { @input.extend(bytes) }
+// What follows a malformed request is dropped.
+pub fn Session.receive(edit self, bytes: [u8]) {
+  if not @is_over { @input.extend(bytes) }
+}
 
 pub fn Session.end_input(edit self) { @has_input_ended = true }
 

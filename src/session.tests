@@ -20,3 +20,12 @@ test "a session isn't finished until its last reply has gone" {
   session.held_replies = []
   expect session.is_finished() and not session.has_batch()
 }
+
+test "a session keeps nothing that's sent after a malformed request" {
+  var session = Session.new(each(Role.all))
+  session.receive("nonsense\n")
+  _ = session.take_batch()
+  kept = session.input.size
+  session.receive("model\n")
+  expect session.input.size == kept and not session.is_behind()
+}
