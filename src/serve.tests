@@ -281,9 +281,13 @@ test "a request that's cut off isn't run" {
   expect heard[1].lines()[0].contains(`"is_training":true`)
 }
 
+fn crowd(port: Int, size: Size) -> List<Client> {
+  List.filled_by(size, i => peer("idle {i} on {port}", port, 100 + i, []))
+}
+
 test "a crowd of clients doesn't shut the feed out" {
-  crowd = List.filled_by(450, i => peer("idle {i}", client_port, 100 + i, []))
-  heard = play([peer("feed", feed_port, 1000, [send(frames([add(1, :bid, 99, 5)]))])] + crowd)
+  the_feed = peer("feed", feed_port, 1000, [send(frames([add(1, :bid, 99, 5)]))])
+  heard = play([the_feed] + crowd(client_port, 450))
   expect heard[0].acks() == [(0, 1)]
   expect heard.count(peer => not peer.was_closed()) == 1 + max_sessions_per_port
 }
@@ -291,20 +295,31 @@ test "a crowd of clients doesn't shut the feed out" {
 test "each port takes 200 connections, and has room again when one closes" {
   (port, request) = each((feed_port, frame(0, :cancel(1))), (client_port, copy "model\n".bytes))
   first = peer("first", port, 100, [Step { after_ms: 2000, action: :shutdown }])
-  crowd = List.filled_by(199, i => peer("idle {i}", port, 200 + i, []))
   heard = play(
-    [peer("refused", port, 1000, []), peer("later", port, 3000, [send(request)]), first] + crowd
+    [peer("refused", port, 1000, []), peer("later", port, 3000, [send(request)]), first]
+      + crowd(port, 199)
   )
   expect heard[0].was_closed() and heard[2].was_closed()
   expect not heard[1].bytes.is_empty()
   expect heard.count(peer => not peer.was_closed()) == 200
 }
 
+test "when both ports are full, one more client is closed, and its request is never run" {
+  leaver = peer("leaver", client_port, 100, [Step { after_ms: 10_000, action: :close }])
+  extra =
+    peer("extra", client_port, 1000, [send("pause\n"), Step { after_ms: 5000, action: :close }])
+  later = peer("later", client_port, 20_000, [send("model\n")])
+  peers = [extra, later, leaver] + crowd(feed_port, 200) + crowd(client_port, 199)
+  heard = play(peers, must_finish: false)
+  expect heard[1].lines()[0].contains(`"is_training":true`)
+  expect heard[0].closed_at is some(at) and at < 2s
+}
+
 test "a peer that sent a malformed request gives up its place by closing, or by an hour of silence" {
   (closes, later_ms) = each((true, 3000), (false, 61m.ms()))
   closing: List<Step> = if closes { [Step { after_ms: 1000, action: :close }] } else { [] }
-  crowd = List.filled_by(200, i => peer("bad {i}", client_port, 100 + i, [send("?\n")] + closing))
-  heard = play([peer("later", client_port, later_ms, [send("book\n")])] + crowd, lasting: 62m)
+  bad = List.filled_by(200, i => peer("bad {i}", client_port, 100 + i, [send("?\n")] + closing))
+  heard = play([peer("later", client_port, later_ms, [send("book\n")])] + bad, lasting: 62m)
   expect heard[0].lines() == [no_orders]
 }
 
