@@ -304,6 +304,19 @@ test "each port takes 200 connections, and has room again when one closes" {
   expect heard.count(peer => not peer.was_closed()) == 200
 }
 
+test "a newcomer is answered at once if its own port has room, and is otherwise closed at once" {
+  (port, other_port, request) = each(
+    (feed_port, client_port, frame(0, :cancel(1))),
+    (client_port, feed_port, copy "model\n".bytes),
+  )
+  (own, others) = (each(0, 199, 200, 201), each(0, 199, 200, 201))
+  newcomer = peer("newcomer", port, 1000, [send(request)])
+  peers = [newcomer] + crowd(port, own) + crowd(other_port, others)
+  heard = play(peers, lasting: 2s, must_finish: false)[0]
+  expect heard.was_closed() == (own >= 200)
+  expect heard.bytes.is_empty() == (own >= 200)
+}
+
 test "when both ports are full, one more client is closed, and its request is never run" {
   leaver = peer("leaver", client_port, 100, [Step { after_ms: 10_000, action: :close }])
   extra =
