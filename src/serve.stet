@@ -14,7 +14,8 @@ const shutdown_timeout = 3s  // How long peers have to read their last replies.
 
 const limits = conns.Limits {
   max_unsent_bytes: 1 << 20,
-  max_connections: 2 * max_sessions_per_port,
+  // At this limit, newcomers would wait unseen. It's never reached, so `admit` sees them all.
+  max_connections: 2 * max_sessions_per_port + 1,
   idle_timeout: 1h,
   write_timeout: 60s,
 }
