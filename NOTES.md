@@ -24,8 +24,9 @@
 - A second `pause` or `resume` changes nothing. Neither forgets the predictions since the last move, so a pause in which the mid price doesn't move has no effect on what's learned.
 - A reset zeroes the weights and `moves_learned`. It keeps the book, the windows, the sequence number and a pause.
 - If a side of the book empties, the predictions since the last move aren't trained on. Every other move is learned at its full size, however large.
-- Each port takes 200 connections, and closes any more. A connection is closed after an hour of silence, or a minute of not reading its replies.
+- Each port takes 200 connections, and closes any more. A connection is closed after an hour of silence, or a minute of not reading its replies. The system reports reading in large steps, so under about 2 KB a second can count as not reading.
+- At a stop, peers have two or three seconds to read their last replies.
 - After a malformed request, the server sends all the replies up to it, closes its own side and ignores any more input. The connection keeps its place until the peer closes too, or is silent for an hour.
 - A request that's cut off by the end of its connection is malformed, so a client's last line needs its newline. A line has at most 256 bytes.
-- The exit code is 2 for a bad option, 3 if the data is in use, 4 if it's damaged, and 1 for any other failure. Damaged data is left as it is.
-- After a crash, damage to the very last write can't be told from a write that was cut off. Its events are dropped, with a line in the log, and the feed has to send them again.
+- The exit code is 2 for a bad option or a log that another build left in a crash, 3 if the data is in use, 4 if it's damaged, and 1 for any other failure. Damaged data is left as it is.
+- After a crash, damage to the very last write, or the loss of any amount of the log's end, can't be told from a write that was cut off. Those events are dropped, with at most a line in the log, and the feed has to send them again.

@@ -62,7 +62,7 @@ A request is a line of text, and its reply is a line of JSON with its `type` and
 Any other line gets `{"error":"bad_request"}`, and the connection closes. After `{"error":"unavailable"}`, a change may or may not have been saved.
 
 ## The model
-An event's contribution is the quantity that it adds at the best bid or takes from the best ask, less the reverse, as in Cont, Kukanov and Stoikov, "The Price Impact of Order Book Events". The features are a constant 1 and, for each window, `imbalance / (|imbalance| + depth)`, where depth is the quantity at the two best levels. Each time the mid price moves, the weights take one gradient step of rate 0.01 on the mean squared error of the predictions since its last move.
+An event's contribution is the quantity that it adds at the best bid or takes from the best ask, less the reverse, as in Cont, Kukanov and Stoikov, "The Price Impact of Order Book Events". The features are a constant 1 and, for each window, `imbalance / (|imbalance| + depth)`, where depth is the quantity at the two best levels. Each time the mid price moves, the weights take one gradient step of rate 0.01 on half the mean squared error of the predictions since its last move.
 
 ## What's proved
 These hold of every command that the engine runs or replays, and every query that it answers.
@@ -82,7 +82,7 @@ These are proved of the formats.
 No query can crash the engine. Nor can a command, except in the code that adds to a window or trains the model, or by overflowing a 64-bit count. That code is tested with the largest values. All the proofs assume that memory doesn't run out.
 
 ## What's checked at run time
-Saved data is checked each time it's loaded: its checksums, that the book isn't crossed and repeats no id, and that each window is within its length and adds up. If it fails, the server exits with code 4.
+Saved data is checked each time it's loaded: its checksums, that the book isn't crossed and repeats no id, and that each window is within its length and adds up. If it fails, the server exits with code 4. But after a crash, a log that has lost its end passes these checks, and the server starts without those events. So stop the server before you copy its data.
 
 ## What's only tested
 - Restarts, after simulated kills, power cuts and disk faults, and a real kill with a full book. So is the refusal of damaged data.

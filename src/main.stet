@@ -23,8 +23,8 @@ fn listen_and_serve(options: Options) {
   serve.run(serve.Listeners { feed: feed.id(), clients: clients.id() })
 }
 
-// The exit code is 2 for a bad option, 3 if the data is in use, 4 if it's damaged, and 1 for any
-// other failure.
+// The exit code is 2 for a bad option or another build's log, 3 if the data is in use, 4 if it's
+// damaged, and 1 for any other failure.
 fn main() {
   system.private_file_modes()  // so that this machine's other users can't read what it saves
   options = cli.read<Options>("ofi")
