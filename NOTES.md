@@ -4,6 +4,9 @@
 - **What is the researcher's binary format?** SPEC.md doesn't give it, so this program defines one. It includes a sequence number, which rule 5 needs.
 - **Is a window a span of time, or a number of events?** Here it's a number of accepted events, so the results don't depend on how fast the feed is replayed.
 - **What about an event that was saved just before a crash, and whose acknowledgment never arrived?** No server can rule that out. Here it stays applied, whole, and is acknowledged as a duplicate when the feed sends it again. So a restart may be ahead of the last acknowledgment that the feed saw, and is never behind it.
+- **Should one freak move be able to undo days of training?** Here every move is learned at its full size, so it can. If the best ask is canceled and the next one is a stub quote at 20,000,000 ticks, weights that were under 1 go to about 63,000, and the old ones are gone. The alternative is to cap or skip moves over a size that you choose.
+- **Should clearing the book between days count as trading?** Here the feed clears it by canceling each order, and those moves are learned like any others, which can reverse the weights' signs. Sending `pause` first avoids that, though the cancels still enter the windows. The alternative is a feed message that empties the book and the windows.
+- **May anyone on this machine `reset` the weights, or send events?** Here they may, and a reset can't be undone. The alternative is a token.
 
 ## Rules that must always hold
 1. The best bid is always below the best ask. An event that would cross the book is rejected, and leaves it untouched.
