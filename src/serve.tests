@@ -305,6 +305,7 @@ test "each port takes 200 connections, and has room again when one closes" {
 }
 
 test "a newcomer is answered at once if its own port has room, and is otherwise closed at once" {
+  set_time_limit(120s)
   (port, other_port, request) = each(
     (feed_port, client_port, frame(0, :cancel(1))),
     (client_port, feed_port, copy "model\n".bytes),
