@@ -250,6 +250,37 @@ test "during a pause, the prediction follows the book with the weights that it h
   expect (late.at("next_change").float() - 0.01 * (1.0 + 10.0 / 16.0)).abs() < 1e-15
 }
 
+// The mid price is 100 after these.
+fn opening() -> List<Event> { [add(1, :bid, 99, 5), add(2, :ask, 101, 5)] }
+
+// Sends the events, which must all be accepted, and returns the replies to the requests after them.
+fn replies_after(events: [Event], requests: Str) -> List<Text> {
+  heard = play([
+    peer("feed", feed_port, 100, [send(frames(events))]),
+    peer("client", client_port, 1000, [send(requests)]),
+  ])
+  expect heard[0].acks() == List.filled_by(events.size, i => (0, i + 1))
+  heard[1].lines()
+}
+
+// Returns the reply to `imbalances` when all three windows hold the same events.
+fn imbalances(sequence: Int, events: Int, imbalance: Int) -> Text {
+  windows = [10, 100, 1000].map(length => {
+    "\{\"length\":{length},\"events\":{events},\"imbalance\":{imbalance}}"
+  })
+
+  "\{\"type\":\"imbalances\",\"sequence\":{sequence},\"windows\":[{windows.join(",")}]}"
+}
+
+test "a move to a stub quote enters the book and the windows, and isn't learned" {
+  events = opening() + [add(3, :ask, 20_000_101, 5), :cancel(2)]
+  replies = replies_after(events, "model\nimbalances\nbook\n")
+  expect replies[0].contains(`"weights":{"bias":0,"windows":[0,0,0]}`)
+  expect replies[0].contains(`"moves_learned":0`)
+  expect replies[1] == imbalances(4, 4, 5)
+  expect replies[2].ends_with(`"asks":[{"price":20000101,"quantity":5}]}`)
+}
+
 test "a client that stops reading is held back, holds nobody up, and loses no reply" {
   deep_book = frames(List.filled_by(2000, i => add(u64(i), :bid, u32(i), 1)))
   heard = play([
