@@ -34,10 +34,14 @@ pub fn features(imbalances: [Int; 3], depth: Int) -> Vector {
 // these two sums are enough to give the gradient of their squared error.
 data Pending { count: Int = 0, features: Vector = zero, features_by_prediction: Vector = zero }
 
+// The largest move that's learned, in ticks. A larger one says nothing about order flow.
+pub type MoveLimit = u32 where it > 0
+
 pub type Model {
   pub readonly weights: Vector = zero,
   pub readonly moves_learned: Int = 0,
   pub readonly is_training: Bool = true,
+  pub readonly move_limit: MoveLimit = 50,
   pending: Pending = Pending {},
 }
 
@@ -46,6 +50,7 @@ pub Model is Bytes
 pub fn Model.new() -> Model {
   claim result.is_training and result.moves_learned == 0 and result.pending.count == 0
   claim result.weights.bias == 0.0 and every weight in result.weights.windows { weight == 0.0 }
+  claim result.move_limit == 50
 
   Model {}
 }
@@ -56,7 +61,7 @@ pub fn Model.predict(self, features: Vector) -> F64 { @weights.dot(features) }
 // Takes the features from just before an event, and how far that event moved the mid price. That's
 // none if it emptied a side of the book, and then the pending predictions never get an answer.
 pub fn Model.observe(edit self, features: Vector, mid_change: F64?) {
-  claim @is_training == old @is_training
+  claim @is_training == old @is_training and @move_limit == old @move_limit
   claim if not @is_training { identical(@weights, old @weights) }
 
   // It learns from each move during training, and from nothing else.
@@ -87,23 +92,24 @@ pub fn Model.observe(edit self, features: Vector, mid_change: F64?) {
 }
 
 pub fn Model.set_training(edit self, is_training: Bool) {
-  claim @is_training == is_training and @knows_same_as(old self)
+  claim @is_training == is_training and @move_limit == old @move_limit and @knows_same_as(old self)
 
   @is_training = is_training
 }
 
-// Forgets all that it has learned. A paused model stays paused.
+// Forgets all that it has learned. It keeps its limit, and a paused model stays paused.
 pub fn Model.reset(edit self) {
-  claim @is_training == old @is_training and @knows_same_as(Model.new())
+  claim @is_training == old @is_training and @move_limit == old @move_limit
+  claim @knows_same_as(Model.new())
 
-  self = Model { is_training: @is_training }
+  self = Model { is_training: @is_training, move_limit: @move_limit }
 }
 
 // ## The terms of the claims
 
 // They have the same weights, count of moves and pending predictions.
 pub spec fn Model.knows_same_as(self, other: Model) -> Bool {
-  identical(self, Model { ..other, is_training: @is_training })
+  identical(self, Model { ..other, is_training: @is_training, move_limit: @move_limit })
 }
 
 pub spec fn has_learned_just_if(is_lesson: Bool, before: Model, after: Model) -> Bool {

@@ -122,6 +122,11 @@ pub fn State.execute(edit self, command: Command) -> Answer fails OutOfSequence 
     )
   }
 
+  // **Freak moves.** Whatever makes the mid price jump by more than the limit, the weights stay.
+  claim if half_ticks_moved(old @book.top(), @book.top()) > 2 * Int(old @model.move_limit) {
+    identical(@model.weights, old @model.weights)
+  }
+
   // **Clients** can't change the book, the windows or the sequence number, and are told what the
   // model is now.
   claim if command is not :feed(_) {
@@ -137,6 +142,9 @@ pub fn State.execute(edit self, command: Command) -> Answer fails OutOfSequence 
   claim if command is :reset {
     @model.is_training == old @model.is_training and @model.knows_same_as(Model.new())
   }
+
+  // No command changes the limit.
+  claim @model.move_limit == old @model.move_limit
 
   match command {
     :feed(message) => return :handled(message.sequence, @handle(message))
@@ -210,6 +218,13 @@ spec fn has_mid_moved(before: Top, after: Top) -> Bool {
   (before.bid, before.ask, after.bid, after.ask)
       is (some(old_bid), some(old_ask), some(bid), some(ask))
     and bid.price + ask.price != old_bid.price + old_ask.price
+}
+
+// How far the mid price moved, up or down. It's 0 unless there was one both before and after.
+spec fn half_ticks_moved(before: Top, after: Top) -> Int {
+  (some(old_bid), some(old_ask), some(bid), some(ask)) =
+    (before.bid, before.ask, after.bid, after.ask) else return 0
+  (Int(bid.price) + ask.price - old_bid.price - old_ask.price).abs()
 }
 
 // ## Queries

@@ -152,6 +152,31 @@ test "a move of any size is learned in full" (from: AskPrice, to: AskPrice) {
   expect state.model.weights.bias == 0.01 * (F64(Int(to) - from) / 2.0)
 }
 
+// Sends some of the orders to a stub quote, at any distance from the market.
+fn with_stubs(events: [Event], edit rng: random.Rng) -> List<Event> {
+  events.map(event => {
+    :add(id, order) = event else return event
+    if rng.below(3) > 0 { return event }
+    price = if order.side is :bid { rng.below(96) } else { 106 + rng.below(1 << rng.below(32)) }
+    add(id, order.side, u32(price), order.quantity)
+  })
+}
+
+fn Vector.sizes(self) -> List<F64> { [@bias.abs()] + @windows.map(x => x.abs()) }
+
+// No feature is over 1, so a prediction is at most the sum of the weights' sizes.
+test "however wild the prices, no event shifts a weight further than a move of 50 ticks could" (
+  seed: u64,
+) {
+  var state = State.new(), rng = random.new(seed)
+  for event in with_stubs(random_events(rng.next(), 400), edit rng) {
+    before = state.model.weights
+    _ = state.accepts(event)
+    worst_miss = 50.0 + before.sizes().sum()
+    expect (state.model.weights - before).sizes().all(shift => shift <= 0.01 * worst_miss + 1e-12)
+  }
+}
+
 // Often there's none. The rest include repeats, and a pause and a resume with no event between.
 fn random_controls(edit rng: random.Rng) -> List<Command> {
   match rng.below(100) {
