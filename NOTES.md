@@ -4,7 +4,6 @@
 - **What is the researcher's binary format?** SPEC.md doesn't give it, so this program defines one. It includes a sequence number, which rule 5 needs.
 - **Is a window a span of time, or a number of events?** Here it's a number of accepted events, so the results don't depend on how fast the feed is replayed.
 - **What about an event that was saved just before a crash, and whose acknowledgment never arrived?** No server can rule that out. Here it stays applied, whole, and is acknowledged as a duplicate when the feed sends it again. So a restart may be ahead of the last acknowledgment that the feed saw, and is never behind it.
-- **Should one freak move be able to undo days of training?** Here every move is learned at its full size, so it can. If the best ask is canceled and the next one is a stub quote at 20,000,000 ticks, weights that were under 1 go to about 63,000, and the old ones are gone. The alternative is to cap or skip moves over a size that you choose.
 - **Should clearing the book between days count as trading?** Here the feed clears it by canceling each order, and those moves are learned like any others, which can reverse the weights' signs. Sending `pause` first avoids that, though the cancels still enter the windows. The alternative is a feed message that empties the book and the windows.
 - **May anyone on this machine `reset` the weights, or send events?** Here they may, and a reset can't be undone. The alternative is a token.
 
@@ -15,6 +14,7 @@
 4. After a restart, the book and the weights are exactly what they were after the last acknowledged event. No event is half applied.
 5. No event is applied twice or out of order, however often the feed reconnects and resends.
 6. While training is paused, the feed doesn't change my weights.
+7. A move that's larger than my limit never changes the weights.
 
 ## Other rules
 - A locked book counts as crossed: a bid at the best ask's price is rejected. The server never matches orders itself.
@@ -23,10 +23,10 @@
 - A side's first order contributes as an improvement of its price, and the loss of its last as a worsening.
 - A duplicate is recognized by its number alone. Its acknowledgment doesn't say whether the first copy was accepted or rejected.
 - Nothing clears the book. Between days, the feed has to cancel the orders that are left.
-- During a pause, the book, the windows and the prediction stay current. Moves that happen then are never learned.
+- During a pause, the book, the windows and the prediction stay current. Moves that happen then count as neither learned nor skipped.
 - A second `pause` or `resume` changes nothing. Neither forgets the predictions since the last move, so a pause in which the mid price doesn't move has no effect on what's learned.
-- A reset zeroes the weights and `moves_learned`. It keeps the book, the windows, the sequence number and a pause.
-- If a side of the book empties, the predictions since the last move aren't trained on. Every other move is learned at its full size, however large.
+- A reset zeroes the weights, `moves_learned` and `moves_skipped`. It keeps the book, the windows, the sequence number, the limit and a pause.
+- If a side of the book empties, the predictions since the last move aren't trained on. That counts as neither a learned move nor a skipped one.
 - Each port takes 200 connections, and closes any more. A connection is closed after an hour of silence, or a minute of not reading its replies. The system reports reading in large steps, so under about 2 KB a second can count as not reading.
 - At a stop, peers have two or three seconds to read their last replies.
 - After a malformed request, the server sends all the replies up to it, closes its own side and ignores any more input. The connection keeps its place until the peer closes too, or is silent for an hour.

@@ -15,8 +15,10 @@ pub data Level { price: Price, quantity: Int }
 // The best level on each side, which is none if that side is empty.
 pub data Top { bid: Level?, ask: Level? }
 
+pub fn Top.mid_in_half_ticks(self) -> Int? { Int((try @bid).price) + (try @ask).price }
+
 // It's a whole number of half ticks, so the float is exact.
-pub fn Top.mid(self) -> F64? { F64(Int((try @bid).price) + (try @ask).price) / 2.0 }
+pub fn Top.mid(self) -> F64? { F64(try @mid_in_half_ticks()) / 2.0 }
 
 pub fn Top.depth(self) -> Int? {
   proved require @fits()

@@ -15,7 +15,8 @@ fn ask(connection: Str, request: Str) -> Text {
 fn untrained(is_training: Bool) -> Text {
   `{"type":"model","sequence":0,"is_training":`
     + "{is_training}"
-    + `,"moves_learned":0,"weights":{"bias":0,"windows":[0,0,0]}}`
+    + `,"move_limit":50,"moves_learned":0,"moves_skipped":0,`
+    + `"weights":{"bias":0,"windows":[0,0,0]}}`
 }
 
 test "a pause survives a power failure" {

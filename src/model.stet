@@ -40,6 +40,7 @@ pub type MoveLimit = u32 where it > 0
 pub type Model {
   pub readonly weights: Vector = zero,
   pub readonly moves_learned: Int = 0,
+  pub readonly moves_skipped: Int = 0,
   pub readonly is_training: Bool = true,
   pub readonly move_limit: MoveLimit = 50,
   pending: Pending = Pending {},
@@ -50,7 +51,7 @@ pub Model is Bytes
 pub fn Model.new() -> Model {
   claim result.is_training and result.moves_learned == 0 and result.pending.count == 0
   claim result.weights.bias == 0.0 and every weight in result.weights.windows { weight == 0.0 }
-  claim result.move_limit == 50
+  claim result.move_limit == 50 and result.moves_skipped == 0
 
   Model {}
 }
@@ -58,37 +59,38 @@ pub fn Model.new() -> Model {
 // Returns the size of the next move that it expects, in ticks.
 pub fn Model.predict(self, features: Vector) -> F64 { @weights.dot(features) }
 
-// Takes the features from just before an event, and how far that event moved the mid price. That's
-// none if it emptied a side of the book, and then the pending predictions never get an answer.
-pub fn Model.observe(edit self, features: Vector, mid_change: F64?) {
+// Takes the features from just before an event, and how many half ticks that event moved the mid
+// price. That's none if it emptied a side of the book, and then the pending predictions never get
+// an answer.
+pub fn Model.observe(edit self, features: Vector, half_ticks: Int?) {
   claim @is_training == old @is_training and @move_limit == old @move_limit
   claim if not @is_training { identical(@weights, old @weights) }
 
-  // It learns from each move during training, and from nothing else.
-  claim has_learned_just_if(
-    @is_training and mid_change is some(change) and change != 0.0,
-    old self,
-    self,
-  )
+  // During training, it learns from each move that's within the limit, and skips each larger one.
+  spec size = (half_ticks else 0).abs()
+  claim has_learned_just_if(@is_training and 0 < size <= 2 * @move_limit, old self, self)
+  claim has_skipped_just_if(@is_training and size > 2 * @move_limit, old self, self)
 
   // A prediction waits until the mid price moves or vanishes, and is never used twice.
-  claim if mid_change == 0.0 {
-    @pending.count == old @pending.count + 1
-  } else {
-    identical(@pending, Pending {})
-  }
+  claim if half_ticks == 0 { @pending.count == old @pending.count + 1 } else { @awaits_nothing() }
 
   @pending.count += 1
   @pending.features += features
   @pending.features_by_prediction += features * @predict(features)
-  if mid_change == 0.0 { return }
+  if half_ticks == 0 { return }
 
   answered = replace(edit @pending, Pending {})
-  if @is_training and mid_change is some(change) {
-    descent = (answered.features * change - answered.features_by_prediction) / F64(answered.count)
-    @weights += descent * learning_rate
-    @moves_learned += 1
+  if not @is_training { return }
+  moved = half_ticks else return
+  if moved.abs() > 2 * Int(@move_limit) {
+    @moves_skipped += 1
+    return
   }
+
+  change = F64(moved) / 2.0
+  descent = (answered.features * change - answered.features_by_prediction) / F64(answered.count)
+  @weights += descent * learning_rate
+  @moves_learned += 1
 }
 
 pub fn Model.set_training(edit self, is_training: Bool) {
@@ -102,12 +104,12 @@ pub fn Model.reset(edit self) {
   claim @is_training == old @is_training and @move_limit == old @move_limit
   claim @knows_same_as(Model.new())
 
-  self = Model { is_training: @is_training, move_limit: @move_limit }
+  self = Model { ..Model.new(), is_training: @is_training, move_limit: @move_limit }
 }
 
 // ## The terms of the claims
 
-// They have the same weights, count of moves and pending predictions.
+// They have the same weights, counts of moves and pending predictions.
 pub spec fn Model.knows_same_as(self, other: Model) -> Bool {
   identical(self, Model { ..other, is_training: @is_training, move_limit: @move_limit })
 }
@@ -116,3 +118,10 @@ pub spec fn has_learned_just_if(is_lesson: Bool, before: Model, after: Model) ->
   if is_lesson { return after.moves_learned == before.moves_learned + 1 }
   after.moves_learned == before.moves_learned and identical(after.weights, before.weights)
 }
+
+pub spec fn has_skipped_just_if(is_freak: Bool, before: Model, after: Model) -> Bool {
+  after.moves_skipped == before.moves_skipped + if is_freak { 1 } else { 0 }
+}
+
+// No prediction is waiting, so nothing from before now will be trained on.
+pub spec fn Model.awaits_nothing(self) -> Bool { identical(@pending, Pending {}) }

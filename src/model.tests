@@ -19,10 +19,10 @@ test "a feature has its imbalance's sign, and is at most 1" (imbalances: [Int; 3
 
 test "a move trains on every prediction since the last one" {
   var model = Model.new()
-  model.observe(only_first(1.0), 0.0)
+  model.observe(only_first(1.0), 0)
   expect model.weights == zero
 
-  model.observe(only_first(0.0), 2.0)
+  model.observe(only_first(0.0), 4)
   expect model.weights == Vector { bias: 0.02, windows: [0.01, 0.0, 0.0] }
   expect model.moves_learned == 1
 }
@@ -31,18 +31,19 @@ test "predictions are dropped when the mid price vanishes, or moves during a pau
   var model = Model.new()
   is_paused = each(false, true)
   model.set_training(not is_paused)
-  model.observe(only_first(1.0), if is_paused { 5.0 } else { none })
-  expect model.weights == zero and model.moves_learned == 0
+  model.observe(only_first(1.0), if is_paused { each(10, 1000) } else { none })
+  expect model.weights == zero and model.moves_learned == 0 and model.moves_skipped == 0
 
   model.set_training(true)
-  model.observe(only_first(0.0), 1.0)
+  model.observe(only_first(0.0), 2)
   expect model.weights == only_first(0.0) * 0.01
 }
 
-test "a reset forgets everything but the pause" {
-  var model = Model.new(), fresh = Model.new()
-  model.observe(only_first(1.0), 1.0)
-  model.observe(only_first(1.0), 0.0)
+test "a reset forgets everything but the pause and the limit" {
+  var model = Model { move_limit: 7 }, fresh = Model { move_limit: 7 }
+  model.observe(only_first(1.0), 2)
+  model.observe(only_first(1.0), 16)
+  model.observe(only_first(1.0), 0)
   is_training = each(false, true)
   model.set_training(is_training)
   fresh.set_training(is_training)
@@ -51,23 +52,24 @@ test "a reset forgets everything but the pause" {
 }
 
 test "it finds a linear rule" {
-  rule = Vector { bias: 0.1, windows: [2.0, -1.0, 0.5] }
-  var model = Model.new(), rng = random.new(1)
+  scale = 1e6  // The moves are so large that rounding them to half ticks doesn't matter.
+  rule = Vector { bias: 0.1, windows: [2.0, -1.0, 0.5] } * scale
+  var model = Model { move_limit: u32.max_value() }, rng = random.new(1)
   for _ in 0..5000 {
     sample = features([rng.below(201) - 100, rng.below(201) - 100, rng.below(201) - 100], 50)
-    model.observe(sample, rule.dot(sample))
+    model.observe(sample, (2.0 * rule.dot(sample)).round().to_int())
   }
 
-  expect is_near(model.weights, rule, 1e-4)
+  expect is_near(model.weights / scale, rule / scale, 1e-4)
 }
 
 test "the largest imbalances and moves don't make the weights diverge" {
-  widest = F64(u32.max_value())
+  widest = Int(u32.max_value())
   sample = features([Int.max_value(), Int.min_value(), Int.max_value()], 1)
-  var model = Model.new()
+  var model = Model { move_limit: u32.max_value() }
   for i in 0..10_000 {
-    model.observe(sample, if i % 3 == 0 { -widest } else { widest })
+    model.observe(sample, 2 * if i % 3 == 0 { -widest } else { widest })
   }
 
-  expect model.predict(sample).abs() <= widest
+  expect model.moves_learned == 10_000 and model.predict(sample).abs() <= F64(widest)
 }

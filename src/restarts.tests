@@ -92,7 +92,9 @@ test "a reset and a pause survive a restart" {
     restart(each(Stop.all))
     _ = replay(events, 200, 400)
     expect ask("model\n").ends_with(
-      `"is_training":false,"moves_learned":0,"weights":{"bias":0,"windows":[0,0,0]}}` + "\n"
+      `"is_training":false,"move_limit":50,"moves_learned":0,"moves_skipped":0,`
+        + `"weights":{"bias":0,"windows":[0,0,0]}}`
+        + "\n"
     )
   })
 }

@@ -207,9 +207,7 @@ test "a client reads the imbalances, which leave out rejected events" {
     peer("feed", feed_port, 100, [send(frames(events))]),
     peer("client", client_port, 1000, [send("imbalances\n")]),
   ])
-  windows = [10, 100, 1000].map(length => "\{\"length\":{length},\"events\":2,\"imbalance\":-2}")
-  expect heard[1].lines()
-    == [`{"type":"imbalances","sequence":3,"windows":[` + windows.join(",") + "]}"]
+  expect heard[1].lines() == [imbalances(3, 2, -2)]
 }
 
 test "a client sees the prediction appear, learn from a move and reset" {
@@ -276,9 +274,31 @@ test "a move to a stub quote enters the book and the windows, and isn't learned"
   events = opening() + [add(3, :ask, 20_000_101, 5), :cancel(2)]
   replies = replies_after(events, "model\nimbalances\nbook\n")
   expect replies[0].contains(`"weights":{"bias":0,"windows":[0,0,0]}`)
-  expect replies[0].contains(`"moves_learned":0`)
+  expect replies[0].contains(`"move_limit":50,"moves_learned":0,"moves_skipped":1,`)
   expect replies[1] == imbalances(4, 4, 5)
   expect replies[2].ends_with(`"asks":[{"price":20000101,"quantity":5}]}`)
+}
+
+test "a move of exactly the limit is learned in full, and half a tick more is skipped" {
+  learned = `"moves_learned":1,"moves_skipped":0,"weights":{"bias":0.5,"windows":[0,0,0]}}`
+  skipped = `"moves_learned":0,"moves_skipped":1,"weights":{"bias":0,"windows":[0,0,0]}}`
+  fall = [add(1, :bid, 1000, 5), add(2, :ask, 1002, 5), add(3, :bid, 899, 5), :cancel(1)]
+  (events, ending) = each<(List<Event>, Str)>(
+    (opening() + [add(3, :ask, 201, 5), :cancel(2)], learned),
+    (opening() + [add(3, :ask, 202, 5), :cancel(2)], skipped),
+    (fall, skipped),
+  )
+  expect replies_after(events, "model\n")[0].ends_with(ending)
+}
+
+test "the predictions that were waiting for a skipped move are never trained on" {
+  events = opening() + [add(3, :ask, 301, 5), :cancel(2), add(4, :bid, 101, 5)]
+  reply = json.parse(replies_after(events, "model\n")[0])
+  expect reply.at("moves_learned").int() == 1 and reply.at("moves_skipped").int() == 1
+  expect reply.at("weights").at("bias").float() == 0.01
+  for i in 0..3 {
+    expect reply.at("weights").at("windows").item(i).float() == 0.01 * (1.0 / 3.0)
+  }
 }
 
 test "a client that stops reading is held back, holds nobody up, and loses no reply" {

@@ -8,7 +8,7 @@ import server/state_machine
 import ./book { Book, Level, Top }
 import ./event { Message, Rejection }
 import ./flow { Window }
-import ./model { Model, Vector }
+import ./model { Model, MoveLimit, Vector }
 
 pub shared port Engine = state_machine.Machine<State, Command, Query, Answer, OutOfSequence, Report>
 
@@ -113,18 +113,19 @@ pub fn State.execute(edit self, command: Command) -> Answer fails OutOfSequence 
       and (@model.is_training or identical(@model.weights, old @model.weights))
   }
 
-  // **Training.** Each move of the mid price is learned once, and no other event is.
+  // **Training.** Each move of the mid price is learned once if it's within the limit, and is
+  // otherwise counted as skipped. No other event is either.
   claim if command is :feed(_) {
-    model.has_learned_just_if(
-      @model.is_training and has_mid_moved(old @book.top(), @book.top()),
-      old @model,
-      @model,
-    )
+    moved = half_ticks_moved(old @book.top(), @book.top())
+    limit = 2 * Int(old @model.move_limit)
+    model.has_learned_just_if(@model.is_training and 0 < moved <= limit, old @model, @model)
+      and model.has_skipped_just_if(@model.is_training and moved > limit, old @model, @model)
   }
 
-  // **Freak moves.** Whatever makes the mid price jump by more than the limit, the weights stay.
+  // **Freak moves.** Whatever makes the mid price jump by more than the limit, the weights stay,
+  // and the predictions that led up to it are dropped.
   claim if half_ticks_moved(old @book.top(), @book.top()) > 2 * Int(old @model.move_limit) {
-    identical(@model.weights, old @model.weights)
+    identical(@model.weights, old @model.weights) and @model.awaits_nothing()
   }
 
   // **Clients** can't change the book, the windows or the sequence number, and are told what the
@@ -207,20 +208,12 @@ fn features(windows: [Window; 3], top: Top) -> Vector? {
   )
 }
 
-fn mid_change(before: Top, after: Top) -> F64? {
-  claim (result is some(change) and change != 0.0) == has_mid_moved(before, after)
-
-  (try after.mid()) - (try before.mid())
+// This is in half ticks, so that rounding can't hide a move, invent one or put it over the limit.
+fn mid_change(before: Top, after: Top) -> Int? {
+  (try after.mid_in_half_ticks()) - (try before.mid_in_half_ticks())
 }
 
-// This is in whole ticks, so that rounding can neither hide a move nor invent one.
-spec fn has_mid_moved(before: Top, after: Top) -> Bool {
-  (before.bid, before.ask, after.bid, after.ask)
-      is (some(old_bid), some(old_ask), some(bid), some(ask))
-    and bid.price + ask.price != old_bid.price + old_ask.price
-}
-
-// How far the mid price moved, up or down. It's 0 unless there was one both before and after.
+// How far the mid price moved, up or down, or 0 unless there was one both before and after.
 spec fn half_ticks_moved(before: Top, after: Top) -> Int {
   (some(old_bid), some(old_ask), some(bid), some(ask)) =
     (before.bid, before.ask, after.bid, after.ask) else return 0
@@ -243,7 +236,15 @@ pub Report is Json { tag = :member("type") }
 pub data BookReport { sequence: u64, bids: List<Level>, asks: List<Level> }
 pub data ImbalancesReport { sequence: u64, windows: List<WindowReport> }
 pub data WindowReport { length: Int, events: Size, imbalance: Int }
-pub data ModelReport { sequence: u64, is_training: Bool, moves_learned: Int, weights: Vector }
+
+pub data ModelReport {
+  sequence: u64,
+  is_training: Bool,
+  move_limit: MoveLimit,
+  moves_learned: Int,
+  moves_skipped: Int,
+  weights: Vector,
+}
 
 pub data PredictionReport { sequence: u64, mid: F64?, next_change: F64?, features: Vector? }
 pub PredictionReport is Json { writes_null = true }
@@ -298,7 +299,9 @@ pub fn State.look_up(self, query: Query) -> Report {
     result is :model(report)
       and report.sequence == @sequence
       and report.is_training == @model.is_training
+      and report.move_limit == @model.move_limit
       and report.moves_learned == @model.moves_learned
+      and report.moves_skipped == @model.moves_skipped
       and identical(report.weights, @model.weights)
   }
 
@@ -329,7 +332,9 @@ pub fn State.look_up(self, query: Query) -> Report {
     :model => :model(ModelReport {
       sequence,
       is_training: @model.is_training,
+      move_limit: @model.move_limit,
       moves_learned: @model.moves_learned,
+      moves_skipped: @model.moves_skipped,
       weights: @model.weights,
     })
   }

@@ -24,7 +24,12 @@ test "each window has the sum of its last accepted events, long after it has fil
 }
 
 // Keeps every sample until the mid price moves, and then averages their gradients one at a time.
-data PlainModel { weights: [F64; 4] = [0.0; 4], samples: List<[F64; 4]> = [], moves: Int = 0 }
+data PlainModel {
+  weights: [F64; 4] = [0.0; 4],
+  samples: List<[F64; 4]> = [],
+  moves: Int = 0,
+  skips: Int = 0,
+}
 
 fn PlainModel.learn(edit self, change: F64) {
   was = @weights
@@ -57,6 +62,7 @@ data PlainServer {
   history: List<Int> = [],
   trainer: PlainModel = PlainModel {},
   is_paused: Bool = false,
+  limit: Int = 50,
 }
 
 fn PlainServer.execute(edit self, command: Command) -> Rejection? {
@@ -78,7 +84,11 @@ fn PlainServer.handle(edit self, event: Event) -> Rejection? {
   @history.push(plain_contribution(before, @book))
   if @book.mid() == before.mid() { return none }
   if not @is_paused and @book.mid() is some(mid) and before.mid() is some(was) {
-    @trainer.learn(mid - was)
+    if -F64(@limit) <= mid - was <= F64(@limit) {
+      @trainer.learn(mid - was)
+    } else {
+      @trainer.skips += 1
+    }
   }
 
   @trainer.samples.clear()
@@ -105,7 +115,9 @@ fn expect_same_reports(state: State, plain: PlainServer) {
 
   :model(learned) = state.look_up(:model) else panic("wrong report")
   expect learned.is_training == not plain.is_paused
+  expect learned.move_limit == plain.limit
   expect learned.moves_learned == plain.trainer.moves
+  expect learned.moves_skipped == plain.trainer.skips
   expect learned.weights.is_near(plain.trainer.weights)
 
   :prediction(prediction) = state.look_up(:prediction) else panic("wrong report")
@@ -143,13 +155,19 @@ test "the weights agree with a plain trainer, through a pause and a reset" {
 
 type AskPrice = Price where it > 0  // It's above a bid at 0.
 
-test "a move of any size is learned in full" (from: AskPrice, to: AskPrice) {
+test "a move is learned in full if it's within the limit, and is otherwise skipped" (
+  from: AskPrice,
+  to: AskPrice,
+) {
   var state = State.new()
   for event in [add(1, :bid, 0, 1), add(2, :ask, from, 1), :modify(2, to, 1)] {
     expect state.accepts(event)
   }
 
-  expect state.model.weights.bias == 0.01 * (F64(Int(to) - from) / 2.0)
+  change = F64(Int(to) - from) / 2.0
+  is_freak = change.abs() > 50.0
+  expect state.model.weights.bias == if is_freak { 0.0 } else { 0.01 * change }
+  expect state.model.moves_skipped == if is_freak { 1 } else { 0 }
 }
 
 // Sends some of the orders to a stub quote, at any distance from the market.
@@ -193,7 +211,8 @@ test "every report agrees with a plain server, whenever clients pause, resume an
   seed: u64,
 ) {
   var state = State.new(), plain = PlainServer {}, rng = random.new(seed)
-  for i, event in random_events(rng.next(), 400) {
+  events = random_events(rng.next(), 400)
+  for i, event in each(events, with_stubs(events, edit rng)) {
     for command in random_controls(edit rng) + [:feed(Message { sequence: u64(i + 1), event })] {
       execute_in_both(edit state, edit plain, command)
     }
