@@ -58,13 +58,14 @@ A request is a line of text, and its reply is a line of JSON with its `type` and
 | `prediction` | `mid`, the expected `next_change` in ticks, and the `features`. They're null unless the book has both sides |
 | `model` | `is_training`, `move_limit`, `moves_learned`, `moves_skipped` and the `weights` |
 | `pause`, `resume`, `reset` | The same as `model`, once the change is on disk |
+| `limit N` | The same. It sets `move_limit` to N ticks, from 1 to 4,294,967,295 |
 
 Any other line gets `{"error":"bad_request"}`, and the connection closes. After `{"error":"unavailable"}`, a change may or may not have been saved.
 
 ## The model
 An event's contribution is the quantity that it adds at the best bid or takes from the best ask, less the reverse, as in Cont, Kukanov and Stoikov, "The Price Impact of Order Book Events". The features are a constant 1 and, for each window, `imbalance / (|imbalance| + depth)`, where depth is the quantity at the two best levels. Each time the mid price moves, the weights take one gradient step of rate 0.01 on half the mean squared error of the predictions since its last move.
 
-A move that's larger than `move_limit`, up or down, says nothing about order flow, so it's skipped: the weights stay as they are, and the predictions that were waiting for it are dropped. Its event enters the book and the windows as usual. The limit is 50 ticks.
+A move that's larger than `move_limit`, up or down, says nothing about order flow, so it's skipped: the weights stay as they are, and the predictions that were waiting for it are dropped. Its event enters the book and the windows as usual. The limit is 50 ticks until a client changes it, and a move is judged by the limit in force when it happens.
 
 ## What's proved
 These hold of every command that the engine runs or replays, and every query that it answers.
@@ -73,7 +74,7 @@ These hold of every command that the engine runs or replays, and every query tha
 - **The windows.** Each one's imbalance is the sum of the contributions inside it. Each accepted event enters every window, and pushes out only the oldest. A contribution is the paper's formula on the real best bid and ask, with an empty side as no quantity at the worst price.
 - **Order.** Only the message with the next number is handled. Any other changes nothing, and is rightly called a duplicate or a gap, with the last number that was handled.
 - **Training.** A message can change the weights only if training is on and it moves the mid price by no more than the limit, and each such move adds one to `moves_learned`. Each larger move during training adds one to `moves_skipped` instead, and drops the predictions that were waiting. Nothing else in the feed changes either count, or the limit. The step that the weights take is only tested.
-- **Clients' commands.** `pause`, `resume` and `reset` leave the book, the windows and the sequence number alone. `pause` always turns training off, `resume` turns it on, and neither changes anything else. `reset` zeroes the weights and both counts, and keeps the limit and a pause.
+- **Clients' commands.** `pause`, `resume`, `limit` and `reset` leave the book, the windows and the sequence number alone. `pause` always turns training off, `resume` turns it on, `limit` sets the limit, and none of them changes anything else. `reset` zeroes the weights and both counts, and keeps the limit and a pause.
 - **Clients' reads.** The levels are the book's best, in order, with the totals of their orders, none skipped, and never crossed. The imbalances, the weights, the counts and the limit are the current ones. While the book has both sides, paused or not, `mid` is halfway between them and `next_change` is the weights times the features shown. Working out the features is only tested.
 
 These are proved of the formats.
@@ -88,6 +89,6 @@ Saved data is checked each time it's loaded: its checksums, that the book isn't 
 
 ## What's only tested
 - Restarts, after simulated kills, power cuts and disk faults, and a real kill with a full book. So is the refusal of damaged data.
-- The features and the weights, against a plain version of the server, through pauses, resets and stub quotes.
+- The features and the weights, against a plain version of the server, through pauses, resets, new limits and stub quotes.
 - All that's between the sockets and the engine: passing requests to it and its replies back, what a client's words mean, the status numbers and the JSON, the default depth, timeouts, quotas and peers that read slowly.
 - That the windows' lengths are 10, 100 and 1,000.

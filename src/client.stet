@@ -1,5 +1,6 @@
 // The clients' protocol. A request is a line of words, and its reply is a line of JSON.
 import json
+import ./model { MoveLimit }
 import ./state { Call, Report }
 
 const max_line_size = 256
@@ -43,6 +44,7 @@ fn parse(line: [u8]) -> Call? {
     ["pause"] => :execute(:pause)
     ["resume"] => :execute(:resume)
     ["reset"] => :execute(:reset)
+    ["limit", ticks] => :execute(:limit(try MoveLimit.of(try ticks.parse_digits(10))))
     else => none
   }
 }

@@ -57,6 +57,21 @@ test "a line that isn't a request closes the connection, and the lines after it 
   })
 }
 
+test "a limit is a number from 1 to 4,294,967,295, and any other form leaves it alone" {
+  with_server(() => {
+    _ = ask("client", "pause")
+    largest = untrained(false).replace(`"move_limit":50`, `"move_limit":4294967295`)
+    expect ask("client", " limit  050 ") == untrained(false)
+    expect ask("client", "limit 4294967295") == largest
+
+    for number in ["", " 0", " 1.5", " -1", " +1", " 4294967296", " 1 2", " " + "9".repeat(30)] {
+      expect ask("stranger{number}", "limit{number}") == `{"error":"bad_request"}`
+    }
+
+    expect ask("client", "model") == largest
+  })
+}
+
 test "a shutdown doesn't wait long for an idle client" {
   with_server(() => {
     _ = ask("client", "model")

@@ -99,6 +99,12 @@ pub fn Model.set_training(edit self, is_training: Bool) {
   @is_training = is_training
 }
 
+pub fn Model.set_move_limit(edit self, move_limit: MoveLimit) {
+  claim @move_limit == move_limit and @is_training == old @is_training and @knows_same_as(old self)
+
+  @move_limit = move_limit
+}
+
 // Forgets all that it has learned. It keeps its limit, and a paused model stays paused.
 pub fn Model.reset(edit self) {
   claim @is_training == old @is_training and @move_limit == old @move_limit

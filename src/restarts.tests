@@ -9,7 +9,7 @@ import server/scenarios {
 import ./event { Event, Message }
 import ./feed
 import ./main
-import ./plain_market { random_events }
+import ./plain_market { add, random_events }
 import ./state { Query, State }
 
 with scenarios
@@ -99,6 +99,51 @@ test "a reset and a pause survive a restart" {
   })
 }
 
+test "a move is judged by the limit at the time, which survives a reset and a restart" {
+  events = [
+    add(1, :bid, 99, 5),
+    add(2, :ask, 101, 5),
+    add(3, :ask, 301, 5),
+    :cancel(2),
+    add(4, :bid, 103, 5),
+  ]
+  weights = `"weights":{"bias":1,"windows":[0,0,0]}}` + "\n"
+  with_server(() => {
+    _ = replay(events, 0, 3)
+    _ = ask("limit 100\n")
+    _ = replay(events, 3, 4)
+    expect ask("limit 1\n").ends_with(`"moves_learned":1,"moves_skipped":0,` + weights)
+
+    _ = replay(events, 4, 5)
+    restart(each(Stop.all))
+    expect ask("model\n").ends_with(`"move_limit":1,"moves_learned":1,"moves_skipped":1,` + weights)
+
+    _ = ask("reset\n")
+    restart(:kill)
+    expect ask("model\n").ends_with(
+      `"move_limit":1,"moves_learned":0,"moves_skipped":0,"weights":{"bias":0,"windows":[0,0,0]}}`
+        + "\n"
+    )
+  })
+}
+
+test "whatever fails, a limit that was acknowledged is kept" {
+  with_server(() => {
+    acknowledged = simulate(() => {
+      first = ask("limit 60\n")
+      restart(:sigterm)
+      first + ask("limit 70\n")
+    })
+
+    restart(:power_loss)
+    kept = json.parse(ask("model\n")).at("move_limit").int()
+    expect kept is 50 | 60 | 70
+    for limit in [60, 70] {
+      if acknowledged.contains("\"move_limit\":{limit}") { expect kept >= limit }
+    }
+  })
+}
+
 // This runs many times, with a crash, a power loss, a full disk or a failed sync at each write.
 test "whatever fails, acknowledged events are kept, and none is half applied or applied twice" {
   events = random_events(3, 100)
@@ -148,12 +193,12 @@ test "a feed can find out where to resume while the disk is full, since that sav
   })
 }
 
-test "a pause or a reset that can't be saved isn't reported as done" {
+test "a pause, a reset or a limit that can't be saved isn't reported as done" {
   events = random_events(4, 100)
   with_server(() => {
     _ = replay(events, 0, 100)
     set_disk_fault(:full)
-    expect ask(each("pause\n", "reset\n")) == `{"error":"unavailable"}` + "\n"
+    expect ask(each("pause\n", "reset\n", "limit 7\n")) == `{"error":"unavailable"}` + "\n"
     expect reports() == expected_reports(events)
     expect not reports().contains(`"moves_learned":0`)
   })

@@ -291,6 +291,18 @@ test "a move of exactly the limit is learned in full, and half a tick more is sk
   expect replies_after(events, "model\n")[0].ends_with(ending)
 }
 
+test "a freak move during a pause is neither learned nor skipped" {
+  events = opening() + [add(3, :ask, 20_000_101, 5), :cancel(2)]
+  heard = play([
+    peer("feed", feed_port, 500, [send(frames(events))]),
+    peer("early", client_port, 100, [send("pause\n")]),
+    peer("late", client_port, 1000, [send("model\n")]),
+  ])
+  expect heard[2].lines()[0].contains(
+    `"sequence":4,"is_training":false,"move_limit":50,"moves_learned":0,"moves_skipped":0,`
+  )
+}
+
 test "the predictions that were waiting for a skipped move are never trained on" {
   events = opening() + [add(3, :ask, 301, 5), :cancel(2), add(4, :bid, 101, 5)]
   reply = json.parse(replies_after(events, "model\n")[0])

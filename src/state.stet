@@ -55,7 +55,7 @@ pub fn run_engine(folder: Path, serve: concurrent fn() fails error.Error) {
 
 // ## Commands
 
-pub type Command = feed(Message) | pause | resume | reset
+pub type Command = feed(Message) | pause | resume | reset | limit(MoveLimit)
 pub Command is Bytes
 
 // A restart replays the very commands that were logged.
@@ -144,14 +144,21 @@ pub fn State.execute(edit self, command: Command) -> Answer fails OutOfSequence 
     @model.is_training == old @model.is_training and @model.knows_same_as(Model.new())
   }
 
-  // No command changes the limit.
-  claim @model.move_limit == old @model.move_limit
+  // Only `limit` changes the limit, and it changes nothing else.
+  claim if command is :limit(ticks) {
+    @model.move_limit == ticks
+      and @model.is_training == old @model.is_training
+      and @model.knows_same_as(old @model)
+  } else {
+    @model.move_limit == old @model.move_limit
+  }
 
   match command {
     :feed(message) => return :handled(message.sequence, @handle(message))
     :pause => @model.set_training(false)
     :resume => @model.set_training(true)
     :reset => @model.reset()
+    :limit(ticks) => @model.set_move_limit(ticks)
   }
 
   :report(@look_up(:model))

@@ -71,6 +71,7 @@ fn PlainServer.execute(edit self, command: Command) -> Rejection? {
     :pause => @is_paused = true
     :resume => @is_paused = false
     :reset => @trainer = PlainModel {}
+    :limit(ticks) => @limit = ticks
   }
 
   none
@@ -158,14 +159,17 @@ type AskPrice = Price where it > 0  // It's above a bid at 0.
 test "a move is learned in full if it's within the limit, and is otherwise skipped" (
   from: AskPrice,
   to: AskPrice,
+  limit: MoveLimit,
 ) {
+  change = F64(Int(to) - from) / 2.0
+  ticks = each(limit, u32.max_value())  // Every move is within the largest limit.
   var state = State.new()
+  _ = state.execute(:limit(ticks))
   for event in [add(1, :bid, 0, 1), add(2, :ask, from, 1), :modify(2, to, 1)] {
     expect state.accepts(event)
   }
 
-  change = F64(Int(to) - from) / 2.0
-  is_freak = change.abs() > 50.0
+  is_freak = change.abs() > F64(ticks)
   expect state.model.weights.bias == if is_freak { 0.0 } else { 0.01 * change }
   expect state.model.moves_skipped == if is_freak { 1 } else { 0 }
 }
@@ -203,11 +207,13 @@ fn random_controls(edit rng: random.Rng) -> List<Command> {
     4..=9 => [:resume]
     10..=15 => [:pause, :resume]
     16 => [:reset]
+    17 => [:limit(u32(1 + rng.below(2)))]  // Ordinary moves are on both sides of these.
+    18 | 19 => [:limit(u32(1 + rng.below(100)))]
     else => []
   }
 }
 
-test "every report agrees with a plain server, whenever clients pause, resume and reset" (
+test "every report agrees with a plain server, whenever clients pause, resume, reset or set limits" (
   seed: u64,
 ) {
   var state = State.new(), plain = PlainServer {}, rng = random.new(seed)
