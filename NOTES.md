@@ -1,12 +1,5 @@
 # Notes
 
-## Open questions about the spec
-- **What is the researcher's binary format?** SPEC.md doesn't give it, so this program defines one. It includes a sequence number, which rule 5 needs.
-- **Is a window a span of time, or a number of events?** Here it's a number of accepted events, so the results don't depend on how fast the feed is replayed.
-- **What about an event that was saved just before a crash, and whose acknowledgment never arrived?** No server can rule that out. Here it stays applied, whole, and is acknowledged as a duplicate when the feed sends it again. So a restart may be ahead of the last acknowledgment that the feed saw, and is never behind it.
-- **Should clearing the book between days count as trading?** Here the feed clears it by canceling each order, and those moves are learned like any others, which can reverse the weights' signs. Sending `pause` first avoids that, though the cancels still enter the windows. The alternative is a feed message that empties the book and the windows.
-- **May anyone on this machine `reset` the weights, or send events?** Here they may, and a reset can't be undone. The alternative is a token.
-
 ## Rules that must always hold
 1. The best bid is always below the best ask. An event that would cross the book is rejected, and leaves it untouched.
 2. Each window's imbalance is the sum of the contributions of the events inside that window.
@@ -15,14 +8,19 @@
 5. No event is applied twice or out of order, however often the feed reconnects and resends.
 6. While training is paused, the feed doesn't change my weights.
 7. A move that's larger than my limit never changes the weights.
+8. After a clear, nothing of the earlier orders or their flow affects the book, the windows or what's learned next, except through the weights.
+9. A restart finds a clear either wholly done or not done, and keeps every clear and limit that was acknowledged.
 
 ## Other rules
+- The feed's format is this program's own, and a window counts accepted events, so the results don't depend on how fast the feed is replayed.
+- An event that was saved just before a crash stays applied, whole, even if its acknowledgment never arrived, and is a duplicate when it's sent again. So under rule 4 a restart may be ahead of the last acknowledgment that the feed saw, and is never behind it.
+- There's no token. Anyone on this machine may send events or commands, and neither a reset nor a clear can be undone.
 - A locked book counts as crossed: a bid at the best ask's price is rejected. The server never matches orders itself.
 - A trade may be against any resting order, not only one at the best price. An id can be used again once its order is gone.
 - An accepted event away from the best prices takes a place in each window, and contributes 0. A rejected one takes no place.
 - A side's first order contributes as an improvement of its price, and the loss of its last as a worsening.
 - A duplicate is recognized by its number alone. Its acknowledgment doesn't say whether the first copy was accepted or rejected.
-- Nothing clears the book. Between days, the feed has to cancel the orders that are left.
+- A clear isn't a move, and takes no place in a window. The predictions that were waiting are never trained on. Canceling the orders one by one instead counts as trading.
 - During a pause, the book, the windows and the prediction stay current. Moves that happen then count as neither learned nor skipped.
 - A second `pause` or `resume` changes nothing. Neither forgets the predictions since the last move, so a pause in which the mid price doesn't move has no effect on what's learned.
 - A reset zeroes the weights, `moves_learned` and `moves_skipped`. It keeps the book, the windows, the sequence number, the limit and a pause.
