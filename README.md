@@ -26,7 +26,7 @@ print(client.readline())  # {"type":"prediction","sequence":3,"mid":100.5,"next_
 ```
 
 ## The feed
-Numbers are unsigned and big-endian. A message begins with its kind (1 byte), its sequence number (8) and an order's id (8). A price is in ticks, and a quantity is at least 1.
+Numbers are unsigned and big-endian. A message begins with its kind (1 byte), its sequence number (8) and, unless it's a clear, an order's id (8). A price is in ticks, and a quantity is at least 1.
 
 | Kind | Then | Meaning |
 |-|-|-|
@@ -34,6 +34,7 @@ Numbers are unsigned and big-endian. A message begins with its kind (1 byte), it
 | 2, modify | price (4), quantity (4) | The order's new price and quantity |
 | 3, cancel | | The order is gone |
 | 4, trade | quantity (4) | That much of the order was filled |
+| 5, clear | | The day is over. Every order is gone, and every window is emptied |
 
 Sequence numbers go 1, 2, 3 and so on for the life of the data folder, so a second day's replay carries on from the first. To find out where to resume, send any message with the number 0.
 

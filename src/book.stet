@@ -135,7 +135,7 @@ pub fn Book.apply(edit self, event: Event) fails Rejection {
   // An event is accepted exactly when it makes sense and wouldn't cross a resting order.
   claim succeeds == is_acceptable(old @orders, event)
 
-  // It changes the order that it names, and no other.
+  // It changes the order that it names, and no other. A clear removes them all.
   claim if succeeds { has_applied(old @orders, @orders, event) }
 
   // A rejected event leaves the book untouched.
@@ -169,6 +169,7 @@ pub fn Book.apply(edit self, event: Event) fails Rejection {
         @insert(id, Order { ..order, quantity: order.quantity - quantity })
       }
     }
+    :clear => self = Book.new()
   }
 }
 
@@ -293,6 +294,7 @@ pub spec fn is_acceptable(orders: Orders, event: Event) -> Bool {
     }
     :cancel(id) => orders.has(id)
     :trade(id, quantity) => orders.get(id) is some(order) and quantity <= order.quantity
+    :clear => true
   }
 }
 
@@ -324,6 +326,7 @@ spec fn order_after(event: Event, id: OrderId, before: Order?) -> Order? {
       if filled >= order.quantity { return none }
       Order { ..order, quantity: order.quantity - filled }
     }
+    :clear => none
     else => before
   }
 }

@@ -15,6 +15,7 @@ pub type Event =
   | modify(id: OrderId, price: Price, quantity: Quantity)  // The order stays on its side.
   | cancel(id: OrderId)
   | trade(id: OrderId, quantity: Quantity)  // This much of a resting order was filled.
+  | clear                                   // The day is over, and every order is gone.
 
 pub type Rejection = would_cross | unknown_order | duplicate_order | overfill | book_full
 

@@ -10,6 +10,7 @@ table Kind | code: u8 | size: Size {
   modify   | 2        | 25
   cancel   | 3        | 17
   trade    | 4        | 21
+  clear    | 5        | 9
 }
 
 fn kind_of(code: u8) -> Kind? {
@@ -40,6 +41,7 @@ spec fn layout(message: Message) -> [u8] {
     }
     :cancel(id) => [3] + sequence + big_endian_bytes(id, 8)
     :trade(id, quantity) => [4] + sequence + big_endian_bytes(id, 8) + big_endian_bytes(quantity, 4)
+    :clear => [5] + sequence
   }
 }
 
@@ -66,6 +68,7 @@ pub fn encode(message: Message) -> List<u8> {
       frame.put_be32(quantity)
       frame
     }
+    :clear => concat([[Kind.clear.code], message.sequence.be_bytes()])
   }
 }
 
@@ -86,16 +89,17 @@ pub fn decode(frame: [u8]) -> Message? {
 
   kind = try kind_of(try frame.first())
   if frame.size != kind.size { return none }
-  id = try frame.be64(9)
+  id = frame.be64(9)  // A clear has none.
   proof is_its_fields(frame, kind)
   event: Event = match kind {
     :add => {
       side = try side_at(frame, 17)
-      :add(id, Order { side, price: try frame.be32(18), quantity: try quantity_at(frame, 22) })
+      :add(try id, Order { side, price: try frame.be32(18), quantity: try quantity_at(frame, 22) })
     }
-    :modify => :modify(id, try frame.be32(17), try quantity_at(frame, 21))
-    :cancel => :cancel(id)
-    :trade => :trade(id, try quantity_at(frame, 17))
+    :modify => :modify(try id, try frame.be32(17), try quantity_at(frame, 21))
+    :cancel => :cancel(try id)
+    :trade => :trade(try id, try quantity_at(frame, 17))
+    :clear => :clear
   }
 
   Message { sequence: try frame.be64(1), event }

@@ -15,12 +15,17 @@ test "each kind has the layout that README.md gives" {
     == :add(7, Order { side: :ask, price: 256, quantity: 5 })
   expect event_of("02 0000000000000001 0000000000000007 00000100 00000005") == :modify(7, 256, 5)
   expect event_of("04 0000000000000001 0000000000000007 00000005") == :trade(7, 5)
+  expect decode_hex("05 0102030405060708")
+    == Message { sequence: 0x0102030405060708, event: :clear }
 }
 
 test "a bad kind, side, quantity or size is malformed" {
   frame = each(
     "",
+    "06 0000000000000001 0000000000000007",
+    "06 0000000000000001",
     "05 0000000000000001 0000000000000007",
+    "05 00000000000000",
     "01 0000000000000001 0000000000000007 02 00000100 00000005",
     "01 0000000000000001 0000000000000007 00 00000100 00000000",
     "02 0000000000000001 0000000000000007 00000100 00000000",

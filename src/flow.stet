@@ -84,6 +84,16 @@ pub fn Window.push(edit self, contribution: Int) {
   @imbalance += contribution
 }
 
+pub fn Window.clear(edit self) {
+  claim is_emptied(old self, self)
+
+  self = Window.new(@length)
+}
+
+pub spec fn is_emptied(before: Window, after: Window) -> Bool {
+  after.length == before.length and after.contributions.size == 0 and after.imbalance == 0
+}
+
 pub spec fn has_rolled(before: Window, after: Window, contribution: Int) -> Bool {
   after.length == before.length
     and after.contributions.into_list()

@@ -93,6 +93,13 @@ pub fn Model.observe(edit self, features: Vector, half_ticks: Int?) {
   @moves_learned += 1
 }
 
+// The predictions since the last move will never get an answer.
+pub fn Model.drop_pending(edit self) {
+  claim identical(self, Model { ..old self, pending: Pending {} })
+
+  @pending = Pending {}
+}
+
 pub fn Model.set_training(edit self, is_training: Bool) {
   claim @is_training == is_training and @move_limit == old @move_limit and @knows_same_as(old self)
 

@@ -29,6 +29,10 @@ pub data PlainBook { orders: List<(OrderId, Order)> = [] }
 pub fn PlainBook.apply(edit self, event: Event) -> Rejection? {
   id = match event {
     :add(id, _) | :modify(id, _, _) | :cancel(id) | :trade(id, _) => id
+    :clear => {
+      @orders.clear()
+      return none
+    }
   }
 
   var orders = @orders.filter(entry => entry.0 != id)
@@ -37,7 +41,7 @@ pub fn PlainBook.apply(edit self, event: Event) -> Rejection? {
     (:add(_, _), some(_)) => return :duplicate_order
     (_, none) => return :unknown_order
     (:modify(_, price, quantity), some(was)) => orders.push((id, Order { ..was, price, quantity }))
-    (:cancel(_), some(_)) => {}
+    (:cancel(_) | :clear, some(_)) => {}
     (:trade(_, filled), some(was)) => {
       left = Int(was.quantity) - filled
       if left < 0 { return :overfill }

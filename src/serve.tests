@@ -111,7 +111,7 @@ test "a malformed message closes the feed, after the messages before it are ackn
   var bad = frame(2, add(2, :ask, 101, 1))
 
   // the kind, side or quantity
-  (at, byte) = each<(Int, u8)>((0, 0), (0, 5), (0, 'P'), (17, 2), (25, 0))
+  (at, byte) = each<(Int, u8)>((0, 0), (0, 6), (0, 'P'), (17, 2), (25, 0))
   bad[at] = byte
   input = frame(1, add(1, :bid, 99, 5)) + bad + frame(2, :cancel(1))
   heard = play([peer("feed", feed_port, 100, [send(input)]), reader()])
@@ -311,6 +311,30 @@ test "the predictions that were waiting for a skipped move are never trained on"
   for i in 0..3 {
     expect reply.at("weights").at("windows").item(i).float() == 0.01 * (1.0 / 3.0)
   }
+}
+
+test "a clear empties the book and the windows" {
+  first_day = opening() + [add(3, :bid, 99, 10), add(4, :bid, 98, 1), :clear]
+  expect replies_after(first_day, "book\nimbalances\nprediction\n") == [
+    `{"type":"book","sequence":5,"bids":[],"asks":[]}`,
+    imbalances(5, 0, 0),
+    `{"type":"prediction","sequence":5,"mid":null,"next_change":null,"features":null}`,
+  ]
+}
+
+test "a clear is accepted on an empty book, and may arrive a byte at a time" {
+  steps = frames([:clear, :clear]).map(byte => send([byte]))
+  expect play([peer("feed", feed_port, 100, steps)])[0].acks() == [(0, 1), (0, 2)]
+}
+
+test "the day after a clear can use the same ids, and learns nothing from the day before" {
+  first_day = opening() + [add(3, :bid, 99, 10), add(4, :bid, 98, 1), :clear]
+  second_day = [add(1, :bid, 200, 5), add(2, :ask, 204, 5), add(3, :bid, 202, 5)]
+  replies = replies_after(first_day + second_day, "imbalances\nmodel\n")
+  expect replies[0] == imbalances(8, 3, 5)
+  expect replies[1].ends_with(
+    `"moves_learned":1,"moves_skipped":0,"weights":{"bias":0.01,"windows":[0,0,0]}}`
+  )
 }
 
 test "a client that stops reading is held back, holds nobody up, and loses no reply" {

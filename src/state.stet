@@ -94,17 +94,30 @@ pub fn State.execute(edit self, command: Command) -> Answer fails OutOfSequence 
       and identical(self, State { ..old self, sequence: @sequence })
   }
 
-  // An accepted event is applied to the book, and enters every window with what it did to the best
-  // levels.
+  // An accepted event is applied to the book. Unless it's a clear, it enters every window with what
+  // it did to the best levels.
   claim if succeeds and command is :feed(message) and result is :handled(_, none) {
     book.has_applied(old @book.orders, @book.orders, message.event)
-      and every i in 0..@windows.size {
-        flow.has_rolled(
-          old @windows[i],
-          @windows[i],
-          flow.contribution(old @book.top(), @book.top()),
-        )
+      and if message.event is not :clear {
+        every i in 0..@windows.size {
+          flow.has_rolled(
+            old @windows[i],
+            @windows[i],
+            flow.contribution(old @book.top(), @book.top()),
+          )
+        }
       }
+  }
+
+  // **A clear** is always accepted. It leaves no order, no flow and no waiting prediction, and it
+  // isn't a move.
+  claim if succeeds and command is :feed(Message { event: :clear, .. }) {
+    result is :handled(_, none)
+      and @book.orders.is_empty()
+      and (every i in 0..@windows.size { flow.is_emptied(old @windows[i], @windows[i]) })
+      and @model.awaits_nothing()
+      and model.has_learned_just_if(false, old @model, @model)
+      and model.has_skipped_just_if(false, old @model, @model)
   }
 
   // **Paused.** The feed can't end a pause, or change the weights during one.
@@ -196,6 +209,12 @@ fn State.handle(edit self, message: Message) -> Rejection? fails OutOfSequence {
   @sequence = message.sequence
   before = @book.top()
   @book.apply(message.event) catch rejection { return rejection }
+  if message.event is :clear {
+    for edit window in @windows { window.clear() }
+    @model.drop_pending()
+    return none
+  }
+
   after = @book.top()
 
   // The model goes first, since it mustn't see the event that it's meant to predict.

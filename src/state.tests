@@ -81,6 +81,12 @@ fn PlainServer.handle(edit self, event: Event) -> Rejection? {
   @sequence += 1
   before = copy @book
   if @book.apply(event) is some(rejection) { return rejection }
+  if event is :clear {
+    @history.clear()
+    @trainer.samples.clear()
+    return none
+  }
+
   if before.sample(@history) is some(sample) { @trainer.samples.push(sample) }
   @history.push(plain_contribution(before, @book))
   if @book.mid() == before.mid() { return none }
@@ -199,6 +205,21 @@ test "however wild the prices, no event shifts a weight further than a move of 5
   }
 }
 
+// Ends a day now and then, sometimes twice in a row.
+fn with_clears(events: [Event], edit rng: random.Rng) -> List<Event> {
+  events.flat_map(event => match rng.below(120) {
+    0 => [Event.clear, event]
+    1 => [Event.clear, Event.clear, event]
+    else => List.filled(1, event)
+  })
+}
+
+// Returns an ordinary market, and the same one with stub quotes and the ends of days.
+fn each_market(size: Size, edit rng: random.Rng) -> List<Event> {
+  events = random_events(rng.next(), size)
+  each(events, with_clears(with_stubs(events, edit rng), edit rng))
+}
+
 // Often there's none. The rest include repeats, and a pause and a resume with no event between.
 fn random_controls(edit rng: random.Rng) -> List<Command> {
   match rng.below(100) {
@@ -217,8 +238,7 @@ test "every report agrees with a plain server, whenever clients pause, resume, r
   seed: u64,
 ) {
   var state = State.new(), plain = PlainServer {}, rng = random.new(seed)
-  events = random_events(rng.next(), 400)
-  for i, event in each(events, with_stubs(events, edit rng)) {
+  for i, event in each_market(400, edit rng) {
     for command in random_controls(edit rng) + [:feed(Message { sequence: u64(i + 1), event })] {
       execute_in_both(edit state, edit plain, command)
     }
@@ -229,11 +249,27 @@ fn State.reports(self) -> List<Report> {
   [@look_up(:book(100)), @look_up(:imbalances), @look_up(:prediction), @look_up(:model)]
 }
 
+test "after a clear, the next day goes as on a new server with the same weights" (seed: u64) {
+  var used = State.new(), rng = random.new(seed)
+
+  // This day is paused, so it leaves the weights at 0. It still leaves predictions waiting.
+  _ = used.execute(:pause)
+  for event in with_stubs(random_events(rng.next(), 200), edit rng) { _ = used.accepts(event) }
+  expect used.accepts(:clear)
+  _ = used.execute(:resume)
+
+  var fresh = State { ..State.new(), sequence: used.sequence }
+  for event in random_events(rng.next(), 200) {
+    expect used.reports() == fresh.reports()
+    expect used.accepts(event) == fresh.accepts(event)
+  }
+}
+
 test "a state that's saved and loaded after each command goes on just as the original does" (
   seed: u64,
 ) {
   var original = State.new(), loaded = State.new(), rng = random.new(seed)
-  for i, event in random_events(rng.next(), 200) {
+  for i, event in each_market(200, edit rng) {
     for command in random_controls(edit rng) + [:feed(Message { sequence: u64(i + 1), event })] {
       expect loaded.execute(command) == original.execute(command)
       loaded = bytes.try_decode<State>(bytes.encode(loaded)) else panic("the state didn't load")
