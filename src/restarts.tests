@@ -14,6 +14,7 @@ import ./state { Query, State }
 
 with scenarios
 
+const accepted = 0
 const duplicate = 6
 const gap = 7
 const unavailable = 8
@@ -144,6 +145,62 @@ test "whatever fails, a limit that was acknowledged is kept" {
   })
 }
 
+test "a clear that's out of sequence does nothing, and one during a pause survives a restart" {
+  events: List<Event> = [
+    add(1, :bid, 99, 5),
+    add(2, :ask, 101, 5),
+    add(3, :bid, 99, 10),
+    add(4, :bid, 98, 1),
+    :clear,
+    add(1, :bid, 200, 5),
+    add(2, :ask, 204, 5),
+    add(3, :bid, 202, 5),
+    :clear,
+    :clear,
+  ]
+  with_server(() => {
+    _ = replay(events, 0, 8)
+    before = reports()
+    expect replay(events, 4, 5) == [Ack { status: duplicate, last_saved: 8 }]
+    expect replay(events, 9, 10) == [Ack { status: gap, last_saved: 8 }]
+    expect reports() == before and before.count(`"quantity":5`) == 3
+
+    _ = ask("pause\n")
+    expect replay(events, 8, 10) == [9, 10].map(last_saved => Ack { status: accepted, last_saved })
+    restart(each(Stop.all))
+    replies = reports().lines().map(line => copy line)
+    expect replies[0] == `{"type":"book","sequence":10,"bids":[],"asks":[]}`
+    expect replies[1].count(`"events":0,"imbalance":0`) == 3
+    expect replies[3].ends_with(
+      `"is_training":false,"move_limit":50,"moves_learned":1,"moves_skipped":0,`
+        + `"weights":{"bias":0.01,"windows":[0,0,0]}}`
+    )
+  })
+}
+
+test "whatever fails, a clear is wholly done or not done, and is kept if it was acknowledged" {
+  days = [7, 8, 9].map(seed => random_events(u64(seed), 40))
+  events = days[0] + [Event.clear] + days[1] + [Event.clear] + days[2]
+  with_server(() => {
+    _ = replay(events, 0, 40)
+    acks = simulate(() => {
+      first = replay(events, 40, 41)
+      restart(:sigterm)
+      first + replay(events, 41, 82)
+    })
+
+    restart(:power_loss)
+    saved = last_saved()
+    expect saved >= 40 and acks.all(ack => ack.last_saved <= saved)
+    expect reports() == expected_reports(events[..saved])
+
+    // The clears that are sent again mustn't wipe out the days after them.
+    _ = replay(events, 0, events.size)
+    _ = replay(events, 0, 82)
+    expect reports() == expected_reports(events)
+  })
+}
+
 // This runs many times, with a crash, a power loss, a full disk or a failed sync at each write.
 test "whatever fails, acknowledged events are kept, and none is half applied or applied twice" {
   events = random_events(3, 100)
@@ -220,7 +277,8 @@ test "a shutdown acknowledges the events that it's saving" {
 }
 
 test "when several feeds send the same events while a client reads, each is handled once" {
-  events = random_events(6, 40)
+  var events = random_events(6, 40)
+  if each(false, true) { events[20] = :clear }
   with_server(() => {
     (replies, seen) = simulate(only: [], () => {
       tasks.all(

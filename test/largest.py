@@ -1,5 +1,5 @@
 #!/usr/bin/env python3
-"""Fills the built server's book, and checks it after a kill and after a clean stop.
+"""Fills the built server's book, checks it after a kill and after a clean stop, and clears it.
 
 The frames are packed here from README.md's table, with none of the program's own code.
 The test runner sets PROGRAM and PORT.
@@ -101,6 +101,23 @@ try:
     assert server.wait(timeout=60) == 0
     server = start()
     assert reports() == before, "a clean stop changed the state"
+
+    began = time.monotonic()
+    next_day = [struct.pack(">BQ", 5, last + 7), add(last + 8, 1, 0, MAX_U32, 2)]
+    assert feed([add(last + 6, last, 0, 1, 1)]) == [(ACCEPTED, last + 6)]  # It's full again.
+    assert feed(next_day) == [(ACCEPTED, last + 7), (ACCEPTED, last + 8)]
+    print(f"cleared in {time.monotonic() - began:.2f} s")
+
+    cleared = reports()
+    book, imbalances, _, kept = map(json.loads, cleared.splitlines())
+    assert (book["bids"], book["asks"]) == ([{"price": MAX_U32, "quantity": 2}], [])
+    assert [(each["events"], each["imbalance"]) for each in imbalances["windows"]] == [(1, 2)] * 3
+    assert kept == {**model, "sequence": last + 8}
+
+    server.kill()
+    server.wait()
+    server = start()
+    assert reports() == cleared, "a kill undid the clear"
 
     for path in ["data"] + [f"data/{name}" for name in os.listdir("data")]:
         assert os.stat(path).st_mode & 0o077 == 0, f"other users can read {path}"
