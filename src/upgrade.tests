@@ -1,0 +1,66 @@
+// The real main opens data that an earlier build saved.
+import codec
+import server/scenarios { connect_to, main_host, start, write_bytes }
+import ./event { Message }
+import ./feed
+import ./main
+import ./plain_market { add }
+
+with scenarios
+
+// The build before the move limit wrote this at a clean stop. It had been sent a bid of 6 at 99, an
+// ask of 2 at 101, bids of 4 and 3 at 100, and a pause. So one prediction was waiting.
+const saved_before_limits = """
+  0a0a0a0a0a0a0a0a0a0a0a0a0a0a0a0a0a0a0a0a0a0a0a0a0a0a0a0a0a0a0a0a0a0a0a0a0a0a0a0a0a0a0a0a0a0a3234
+  3135393638393035202332203334300a0a3833373936323137362030205384ac4b2bd3d1d67df364620183e4496e4eaa
+  c4c0ca99186306620283e4496e4eaac4c060d0186502620383e4496e4eaac4c0ca99186404620483e4496e4eaac4c0ca
+  99186403048427417c5e749683e68282c47df3e27b14ae47e17a743ff1034e1be8b4814e5b3f4e1be8b4814e5b3f4e1b
+  e8b4814e5b3f01008380c149dc45e48282c47df3e2a934e4dc6717803ff103c160296ae463723fc160296ae463723fc1
+  60296ae463723f8282c47df3e2000000000000f03ff103922449922449e23f922449922449e23f922449922449e23f01
+  a3034e6dc5b56ab7ec0406fe0403fb4a0bec0406fe040318640bec0406fe040319e8030b0a0a32313834323133343936
+  2031200a
+  """
+
+fn put_in_data_folder(hex: Str) {
+  contents = codec.from_hex(hex.replace("\n", "")) else panic("that isn't hex")
+  main_host().edit_disk((edit disk) => {
+    disk.files["data/state_machine.0"] = concat(["\n", "-".repeat(62), "\n"])
+    disk.files["data/state_machine.1"] = contents
+  })
+}
+
+fn ask(request: Str) -> Text {
+  write_bytes("client", "{request}\n", 1s).bytes().utf8_lossy().trim_end()
+}
+
+// The numbers are the ones that the earlier build gave.
+test "data from before the move limit opens as it was, with a limit of 50 and no moves skipped" {
+  scenarios.run(main.main, autostart: false, () => {
+    put_in_data_folder(saved_before_limits)
+    start(["--feed-port", "7001", "--client-port", "8090"])
+    expect ask("book").ends_with(
+      `"sequence":4,"bids":[{"price":100,"quantity":7},{"price":99,"quantity":6}],`
+        + `"asks":[{"price":101,"quantity":2}]}`
+    )
+    expect ask("imbalances").count(`"events":4,"imbalance":11`) == 3
+    expect ask("model").ends_with(
+      `"is_training":false,"move_limit":50,"moves_learned":1,"moves_skipped":0,`
+        + `"weights":{"bias":0.005,"windows":[`
+        + ["0.0016666666666666666"; 3].join(",")
+        + "]}}"
+    )
+
+    // The next move trains on the prediction that was waiting too.
+    _ = ask("resume")
+    connect_to("feed", 7001)
+    for i, event in [:cancel(1), add(5, :ask, 102, 1), :cancel(2)] {
+      _ = write_bytes("feed", feed.encode(Message { sequence: u64(5 + i), event }), 1s)
+    }
+
+    expect ask("model").ends_with(
+      `"weights":{"bias":0.009922232142857142,"windows":[`
+        + ["0.0044002591411564625"; 3].join(",")
+        + "]}}"
+    )
+  })
+}
