@@ -25,6 +25,7 @@
 - A second `pause` or `resume` changes nothing. Neither forgets the predictions since the last move, so a pause in which the mid price doesn't move has no effect on what's learned.
 - A reset zeroes the weights, `moves_learned` and `moves_skipped`. It keeps the book, the windows, the sequence number, the limit and a pause.
 - If a side of the book empties, the predictions since the last move aren't trained on. That counts as neither a learned move nor a skipped one.
+- When the disk is full or memory is short, a clear gets status 8 as any other message does.
 - Each port takes 200 connections, and closes any more. A connection is closed after an hour of silence, or a minute of not reading its replies. The system reports reading in large steps, so under about 2 KB a second can count as not reading.
 - At a stop, peers have two or three seconds to read their last replies.
 - After a malformed request, the server sends all the replies up to it, closes its own side and ignores any more input. The connection keeps its place until the peer closes too, or is silent for an hour.

@@ -7,7 +7,7 @@ A server to run beside a replayed market feed. It keeps a limit order book, meas
     stet build
     tmp/main --feed-port 7001 --client-port 7002 --data data
 
-It prints `ready` once it's listening, on this machine only, and there's no sign-in. Stop it with Ctrl-C or SIGTERM, and do that before you switch to a new build, which won't replay a log that another build left in a crash.
+It prints `ready` once it's listening, on this machine only, and there's no sign-in. Stop it with Ctrl-C or SIGTERM, and do that before you switch to a new build, which won't replay a log that another build left in a crash. This build opens data from before the move limit, with a limit of 50 and no moves skipped. The earlier build can't open it again afterward, so keep a copy if you may go back.
 
 This sends three orders, and asks for the prediction:
 
@@ -49,6 +49,33 @@ Each message gets an acknowledgment, in order: a status (1 byte), and the number
 | 8 | Unavailable, as when the disk is full. It may or may not be saved, so send it again. The number is 0 |
 | 9 | Malformed. The number is 0, and the connection closes |
 
+### One day after another
+A recorded day ends with orders still resting, so send a clear before the next one. In sequence it's always accepted, even on an empty book or during a pause. It frees every id, and nothing of the day before is carried over but the weights. The two counts, the limit and a pause stay as they are.
+
+```python
+import socket, struct
+
+CLEAR = (5, b"")
+feed = socket.create_connection(("127.0.0.1", 7001)).makefile("rwb")
+
+def send(number, kind, rest):
+    feed.write(struct.pack(">BQ", kind, number) + rest)
+    feed.flush()
+    return struct.unpack(">BQ", feed.read(9))
+
+def add(order, side, price, quantity):
+    return 1, struct.pack(">QBII", order, side, price, quantity)
+
+monday = [add(1, 0, 99, 5), add(2, 1, 101, 5)]
+tuesday = [add(1, 0, 200, 5), add(2, 1, 204, 5), add(3, 0, 202, 5)]
+
+_, number = send(0, *CLEAR)  # Number 0 is a duplicate, so this only asks for the last number.
+for day in [monday, tuesday]:
+    for message in [CLEAR] + day:
+        number += 1
+        print(send(number, *message))  # Each status is 0.
+```
+
 ## Clients
 A request is a line of text, and its reply is a line of JSON with its `type` and the `sequence` number that it's as of.
 
@@ -71,10 +98,11 @@ A move that's larger than `move_limit`, up or down, says nothing about order flo
 ## What's proved
 These hold of every command that the engine runs or replays, and every query that it answers.
 
-- **The book.** Every resting bid is below every resting ask. An event is rejected exactly when it would cross the book or has one of the other faults above. The reason that it's given is true, and the book, the windows and the model are untouched. An accepted event changes just the order that it names, as it says.
-- **The windows.** Each one's imbalance is the sum of the contributions inside it. Each accepted event enters every window, and pushes out only the oldest. A contribution is the paper's formula on the real best bid and ask, with an empty side as no quantity at the worst price.
+- **The book.** Every resting bid is below every resting ask. An event is rejected exactly when it would cross the book or has one of the other faults above. The reason that it's given is true, and the book, the windows and the model are untouched. An accepted event other than a clear changes just the order that it names, as it says.
+- **The windows.** Each one's imbalance is the sum of the contributions inside it. Each accepted event other than a clear enters every window, and pushes out only the oldest. A contribution is the paper's formula on the real best bid and ask, with an empty side as no quantity at the worst price.
 - **Order.** Only the message with the next number is handled. Any other changes nothing, and is rightly called a duplicate or a gap, with the last number that was handled.
 - **Training.** A message can change the weights only if training is on and it moves the mid price by no more than the limit, and each such move adds one to `moves_learned`. Each larger move during training adds one to `moves_skipped` instead, and drops the predictions that were waiting. Nothing else in the feed changes either count, or the limit. The step that the weights take is only tested.
+- **A clear.** In sequence it's never rejected. It leaves no order in the book, no event in a window and no prediction waiting, and it keeps the weights, both counts, the limit and a pause.
 - **Clients' commands.** `pause`, `resume`, `limit` and `reset` leave the book, the windows and the sequence number alone. `pause` always turns training off, `resume` turns it on, `limit` sets the limit, and none of them changes anything else. `reset` zeroes the weights and both counts, and keeps the limit and a pause.
 - **Clients' reads.** The levels are the book's best, in order, with the totals of their orders, none skipped, and never crossed. The imbalances, the weights, the counts and the limit are the current ones. While the book has both sides, paused or not, `mid` is halfway between them and `next_change` is the weights times the features shown. Working out the features is only tested.
 
@@ -89,7 +117,7 @@ No query can crash the engine. Nor can a command, except in the code that adds t
 Saved data is checked each time it's loaded: its checksums, that the book isn't crossed and repeats no id, and that each window is within its length and adds up. If it fails, the server exits with code 4. But after a crash, a log that has lost its end passes these checks, and the server starts without those events. So stop the server before you copy its data.
 
 ## What's only tested
-- Restarts, after simulated kills, power cuts and disk faults, and a real kill with a full book. So is the refusal of damaged data.
-- The features and the weights, against a plain version of the server, through pauses, resets, new limits and stub quotes.
+- Restarts, after simulated kills, power cuts and disk faults, and a real kill with a full book. That includes keeping clears and limits. So are the refusal of damaged data, and opening an earlier build's.
+- The features and the weights, against a plain version of the server, through pauses, resets, new limits, stub quotes and clears.
 - All that's between the sockets and the engine: passing requests to it and its replies back, what a client's words mean, the status numbers and the JSON, the default depth, timeouts, quotas and peers that read slowly.
 - That the windows' lengths are 10, 100 and 1,000.
