@@ -236,6 +236,8 @@ fn features(windows: [Window; 3], top: Top) -> Vector? {
 
 // This is in half ticks, so that rounding can't hide a move, invent one or put it over the limit.
 fn mid_change(before: Top, after: Top) -> Int? {
+  claim (result else 0).abs() == half_ticks_moved(before, after)
+
   (try after.mid_in_half_ticks()) - (try before.mid_in_half_ticks())
 }
 
