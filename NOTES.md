@@ -10,6 +10,10 @@
 7. A move that's larger than my limit never changes the weights.
 8. After a clear, nothing of the earlier orders or their flow affects the book, the windows or what's learned next, except through the weights.
 9. A restart finds a clear either wholly done or not done, and keeps every clear and limit that was acknowledged.
+10. Each prediction is counted exactly once, as scored, dropped or waiting.
+11. A prediction is scored at the value that it had when it was made, never with weights that have seen its answer.
+12. An ended day's score never changes while it's kept, whatever the feed, a client or a restart does.
+13. Scores survive a restart as the weights do, with the waiting predictions.
 
 ## Other rules
 - The feed's format is this program's own, and a window counts accepted events, so the results don't depend on how fast the feed is replayed.
@@ -23,8 +27,10 @@
 - A clear isn't a move, and takes no place in a window. The predictions that were waiting are never trained on. Canceling the orders one by one instead counts as trading.
 - During a pause, the book, the windows and the prediction stay current. Moves that happen then count as neither learned nor skipped.
 - A second `pause` or `resume` changes nothing. Neither forgets the predictions since the last move, so a pause in which the mid price doesn't move has no effect on what's learned.
-- A reset zeroes the weights, `moves_learned` and `moves_skipped`. It keeps the book, the windows, the sequence number, the limit and a pause.
+- A reset zeroes the weights, `moves_learned` and `moves_skipped`. It keeps the book, the windows, the sequence number, the limit and a pause. It drops the waiting predictions, and changes nothing else in any score.
 - If a side of the book empties, the predictions since the last move aren't trained on. That counts as neither a learned move nor a skipped one.
+- A prediction's tally goes by whether training is on when its move happens, and not when it was made. A move over the limit drops the waiting predictions even during a pause, when `moves_skipped` doesn't count it.
+- A clear ends the day only if a prediction was made in it, even one that was dropped. The predictions that were waiting in data from before the scores are trained on, but are in no score, so they don't make a clear end day 1.
 - When the disk is full or memory is short, a clear gets status 8 as any other message does.
 - Each port takes 200 connections, and closes any more. A connection is closed after an hour of silence, or a minute of not reading its replies. The system reports reading in large steps, so under about 2 KB a second can count as not reading.
 - At a stop, peers have two or three seconds to read their last replies.
