@@ -41,6 +41,7 @@ fn parse(line: [u8]) -> Call? {
     ["imbalances"] => :look_up(:imbalances)
     ["prediction"] => :look_up(:prediction)
     ["model"] => :look_up(:model)
+    ["score"] => :look_up(:score)
     ["pause"] => :execute(:pause)
     ["resume"] => :execute(:resume)
     ["reset"] => :execute(:reset)

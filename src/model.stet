@@ -59,6 +59,10 @@ pub fn Model.new() -> Model {
 // Returns the size of the next move that it expects, in ticks.
 pub fn Model.predict(self, features: Vector) -> F64 { @weights.dot(features) }
 
+pub fn Model.is_within_limit(self, half_ticks: Int) -> Bool {
+  half_ticks.abs() <= 2 * Int(@move_limit)
+}
+
 // Takes the features from just before an event, and how many half ticks that event moved the mid
 // price. That's none if it emptied a side of the book, and then the pending predictions never get
 // an answer.
@@ -82,7 +86,7 @@ pub fn Model.observe(edit self, features: Vector, half_ticks: Int?) {
   answered = replace(edit @pending, Pending {})
   if not @is_training { return }
   moved = half_ticks else return
-  if moved.abs() > 2 * Int(@move_limit) {
+  if not @is_within_limit(moved) {
     @moves_skipped += 1
     return
   }

@@ -9,6 +9,7 @@ import ./book { Book, Level, Top }
 import ./event { Message, Rejection }
 import ./flow { Window }
 import ./model { Model, MoveLimit, Vector }
+import ./score { ScoreReport, Scoreboard }
 
 pub shared port Engine = state_machine.Machine<State, Command, Query, Answer, OutOfSequence, Report>
 
@@ -20,6 +21,7 @@ pub type State {
   book: Book,
   windows: [Window; 3],
   model: Model,
+  scoreboard: Scoreboard = Scoreboard.new(),  // Data from before the scores has none.
 }
 
 pub State is Bytes
@@ -144,7 +146,7 @@ pub fn State.execute(edit self, command: Command) -> Answer fails OutOfSequence 
   // **Clients** can't change the book, the windows or the sequence number, and are told what the
   // model is now.
   claim if command is not :feed(_) {
-    identical(self, State { ..old self, model: @model })
+    identical(self, State { ..old self, model: @model, scoreboard: @scoreboard })
       and succeeds
       and result is :report(report)
       and identical(report, @look_up(:model))
@@ -170,7 +172,10 @@ pub fn State.execute(edit self, command: Command) -> Answer fails OutOfSequence 
     :feed(message) => return :handled(message.sequence, @handle(message))
     :pause => @model.set_training(false)
     :resume => @model.set_training(true)
-    :reset => @model.reset()
+    :reset => {
+      @model.reset()
+      @scoreboard.drop_waiting()
+    }
     :limit(ticks) => @model.set_move_limit(ticks)
   }
 
@@ -212,16 +217,34 @@ fn State.handle(edit self, message: Message) -> Rejection? fails OutOfSequence {
   if message.event is :clear {
     for edit window in @windows { window.clear() }
     @model.drop_pending()
+    @scoreboard.drop_waiting()
     return none
   }
 
   after = @book.top()
 
   // The model goes first, since it mustn't see the event that it's meant to predict.
-  if features(@windows, before) is some(known) { @model.observe(known, mid_change(before, after)) }
+  if features(@windows, before) is some(known) {
+    @score_and_train(known, mid_change(before, after))
+  }
+
   contribution = flow.contribution(before, after)
   for edit window in @windows { window.push(contribution) }
   none
+}
+
+// Takes the features from just before an event, and how many half ticks it moved the mid price.
+fn State.score_and_train(edit self, known: Vector, half_ticks: Int?) {
+  @scoreboard.add_prediction(@model.predict(known))
+  match half_ticks {
+    some(0) => {}
+    some(moved) if @model.is_within_limit(moved) =>
+      @scoreboard.score_waiting(moved, @model.is_training)
+    else => @scoreboard.drop_waiting()
+  }
+
+  // This comes last, so that no prediction is made with weights that have seen its answer.
+  @model.observe(known, half_ticks)
 }
 
 // There's nothing to predict unless the book has both sides.
@@ -250,7 +273,7 @@ spec fn half_ticks_moved(before: Top, after: Top) -> Int {
 
 // ## Queries
 
-pub type Query = book(depth: Size) | imbalances | prediction | model
+pub type Query = book(depth: Size) | imbalances | prediction | model | score
 
 // Each report says which message it's as of, so that a client can line them up.
 pub type Report =
@@ -258,6 +281,7 @@ pub type Report =
   | imbalances(ImbalancesReport)
   | prediction(PredictionReport)
   | model(ModelReport)
+  | score(ScoreReport)
 
 pub Report is Json { tag = :member("type") }
 
@@ -365,6 +389,7 @@ pub fn State.look_up(self, query: Query) -> Report {
       moves_skipped: @model.moves_skipped,
       weights: @model.weights,
     })
+    :score => :score(@scoreboard.report(sequence))
   }
 }
 

@@ -1,6 +1,7 @@
 import random
 import ./event { Event, Price, Side }
 import ./plain_market { PlainBook, add, plain_contribution, random_events }
+import ./plain_scores { PlainScores, expect_same_score }
 
 // Gives the state an event as its next message, and returns true if it was accepted.
 fn State.accepts(edit self, event: Event) -> Bool {
@@ -29,6 +30,10 @@ data PlainModel {
   samples: List<[F64; 4]> = [],
   moves: Int = 0,
   skips: Int = 0,
+}
+
+fn PlainModel.predict(self, sample: [F64; 4]) -> F64 {
+  [0, 1, 2, 3].sum(i => @weights[i] * sample[i])
 }
 
 fn PlainModel.learn(edit self, change: F64) {
@@ -63,6 +68,7 @@ data PlainServer {
   trainer: PlainModel = PlainModel {},
   is_paused: Bool = false,
   limit: Int = 50,
+  scores: PlainScores = PlainScores {},
 }
 
 fn PlainServer.execute(edit self, command: Command) -> Rejection? {
@@ -70,7 +76,10 @@ fn PlainServer.execute(edit self, command: Command) -> Rejection? {
     :feed(message) => return @handle(message.event)
     :pause => @is_paused = true
     :resume => @is_paused = false
-    :reset => @trainer = PlainModel {}
+    :reset => {
+      @trainer = PlainModel {}
+      @scores.drop()
+    }
     :limit(ticks) => @limit = ticks
   }
 
@@ -84,12 +93,23 @@ fn PlainServer.handle(edit self, event: Event) -> Rejection? {
   if event is :clear {
     @history.clear()
     @trainer.samples.clear()
+    @scores.drop()
     return none
   }
 
-  if before.sample(@history) is some(sample) { @trainer.samples.push(sample) }
+  if before.sample(@history) is some(sample) {
+    @trainer.samples.push(sample)
+    @scores.waiting.push(@trainer.predict(sample))
+  }
+
   @history.push(plain_contribution(before, @book))
   if @book.mid() == before.mid() { return none }
+  if @book.mid() is some(mid) and before.mid() is some(was) and (mid - was).abs() <= F64(@limit) {
+    @scores.score(mid - was, @is_paused)
+  } else {
+    @scores.drop()
+  }
+
   if not @is_paused and @book.mid() is some(mid) and before.mid() is some(was) {
     if -F64(@limit) <= mid - was <= F64(@limit) {
       @trainer.learn(mid - was)
@@ -130,12 +150,15 @@ fn expect_same_reports(state: State, plain: PlainServer) {
   :prediction(prediction) = state.look_up(:prediction) else panic("wrong report")
   expect prediction.mid == plain.book.mid()
   if plain.book.sample(plain.history) is some(sample) {
-    next_change = [0, 1, 2, 3].sum(i => plain.trainer.weights[i] * sample[i])
+    next_change = plain.trainer.predict(sample)
     expect prediction.features is some(known) and known.is_near(sample)
     expect prediction.next_change is some(shown) and (shown - next_change).abs() < 1e-12
   } else {
     expect prediction.features is none and prediction.next_change is none
   }
+
+  :score(today) = state.look_up(:score) else panic("wrong report")
+  expect_same_score(today, plain.scores.report(plain.sequence))
 
   sequences = [levels.sequence, imbalances.sequence, learned.sequence, prediction.sequence]
   expect sequences.all(sequence => sequence == plain.sequence)
