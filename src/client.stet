@@ -1,12 +1,14 @@
 // The clients' protocol. A request is a line of words, and its reply is a line of JSON.
 import json
 import ./model { MoveLimit }
+import ./score { Days }
 import ./state { Call, Report }
 
 const max_line_size = 256
 const default_depth = 10
 
 type Depth = Int where 1 <= it <= 10_000  // This keeps a reply under a megabyte.
+type DayNumber = u32 where it > 0
 
 pub type Request = call(Call) | malformed | incomplete
 
@@ -41,7 +43,9 @@ fn parse(line: [u8]) -> Call? {
     ["imbalances"] => :look_up(:imbalances)
     ["prediction"] => :look_up(:prediction)
     ["model"] => :look_up(:model)
-    ["score"] => :look_up(:score)
+    ["score"] => :look_up(:score(none))
+    ["score", day] => :look_up(:score(try parse_days(day, day)))
+    ["score", first, last] => :look_up(:score(try parse_days(first, last)))
     ["pause"] => :execute(:pause)
     ["resume"] => :execute(:resume)
     ["reset"] => :execute(:reset)
@@ -50,7 +54,16 @@ fn parse(line: [u8]) -> Call? {
   }
 }
 
-pub fn encode_report(report: Report) -> List<u8> { concat([json.encode(report), "\n"]) }
+fn parse_days(first_word: Str, last_word: Str) -> Days? {
+  first = try DayNumber.of(try first_word.parse_digits(10))
+  last = try DayNumber.of(try last_word.parse_digits(10))
+  if first <= last { Days { first, last } } else { none }
+}
+
+pub fn encode_report(report: Report) -> List<u8> {
+  if report is :no_such_day { return encode_error("no_such_day") }
+  concat([json.encode(report), "\n"])
+}
 
 pub fn encode_error(word: Str) -> List<u8> {
   concat([json.object().put("error", word).finish(), "\n"])

@@ -4,25 +4,56 @@ import ./score { ScoreReport, TallyReport }
 // A move in ticks, and the predictions that it answered.
 pub data PlainMove { change: F64, predictions: List<F64>, is_paused: Bool }
 
-pub data PlainScores { moves: List<PlainMove> = [], dropped: Int = 0, waiting: List<F64> = [] }
+pub data PlainDay {
+  made: Int = 0,
+  moves: List<PlainMove> = [],
+  dropped: Int = 0,
+  waiting: List<F64> = [],
+  ended_at: u64? = none,
+}
+
+// It has every day since the first, and today comes last.
+pub data PlainScores { days: List<PlainDay> = [PlainDay {}] }
+
+fn PlainScores.today(self) -> edit PlainDay { @days[@days.size - 1] }
+
+pub fn PlainScores.predict(edit self, prediction: F64) {
+  @today().made += 1
+  @today().waiting.push(prediction)
+}
 
 pub fn PlainScores.score(edit self, change: F64, is_paused: Bool) {
-  @moves.push(PlainMove { change, predictions: @waiting, is_paused })
-  @waiting.clear()
+  edit today = @today()
+  today.moves.push(PlainMove { change, predictions: today.waiting, is_paused })
+  today.waiting.clear()
 }
 
 pub fn PlainScores.drop(edit self) {
-  @dropped += @waiting.size
-  @waiting.clear()
+  edit today = @today()
+  today.dropped += today.waiting.size
+  today.waiting.clear()
 }
 
-pub fn PlainScores.report(self, sequence: u64) -> ScoreReport {
+pub fn PlainScores.clear(edit self, sequence: u64) {
+  @drop()
+  if @today().made == 0 { return }
+  @today().ended_at = sequence
+  @days.push(PlainDay {})
+}
+
+pub fn PlainScores.report(self, first: Int, last: Int, sequence: u64) -> ScoreReport? {
+  if first < @days.size - 1000 or last > @days.size { return none }
+  days = @days[first - 1..last]
+  moves = days.flat_map(day => day.moves)
   ScoreReport {
     sequence,
-    training: plain_tally(@moves.filter(move => not move.is_paused)),
-    paused: plain_tally(@moves.filter(move => move.is_paused)),
-    dropped: u64(@dropped),
-    waiting: u64(@waiting.size),
+    first_day: u64(first),
+    last_day: u64(last),
+    ended_at: @days[last - 1].ended_at,
+    training: plain_tally(moves.filter(move => not move.is_paused)),
+    paused: plain_tally(moves.filter(move => move.is_paused)),
+    dropped: u64(days.sum(day => day.dropped)),
+    waiting: u64(days.sum(day => day.waiting.size)),
   }
 }
 
@@ -50,7 +81,9 @@ fn plain_tally(moves: [PlainMove]) -> TallyReport {
 }
 
 // The counts have to be the same, and the figures the same to within rounding.
-pub fn expect_same_score(shown: ScoreReport, expected: ScoreReport) {
+pub fn expect_same_score(report: ScoreReport?, plain: ScoreReport?) {
+  expect (report is none) == (plain is none)
+  (some(shown), some(expected)) = (report, plain) else return
   expect shown == ScoreReport { ..expected, training: shown.training, paused: shown.paused }
   expect_same_tally(shown.training, expected.training)
   expect_same_tally(shown.paused, expected.paused)

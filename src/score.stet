@@ -1,7 +1,9 @@
-// How good the predictions have been. Each one waits for the next move of the mid price, and is
-// then either scored or dropped.
+// How good the predictions have been, day by day. Each one waits for the next move of the mid
+// price, and is then either scored or dropped.
 import bytes { Bytes }
 import json { Json }
+
+const max_ended_days = 1000
 
 // The predictions since the mid price last moved. There can be any number of them, so this keeps
 // just enough to score them against any move.
@@ -66,7 +68,26 @@ fn Tally.add(edit self, other: Tally) {
 type Score { training: Tally = Tally {}, paused: Tally = Tally {}, dropped: u64 = 0 }
 pub Score is Bytes
 
-pub type Scoreboard { score: Score = Score {}, waiting: Waiting = Waiting {} }
+fn Score.add(edit self, other: Score) {
+  @training.add(other.training)
+  @paused.add(other.paused)
+  @dropped += other.dropped
+}
+
+fn Score.is_empty(self) -> Bool {
+  @training.predictions == 0 and @paused.predictions == 0 and @dropped == 0
+}
+
+// `ended_at` is the sequence number of the clear that ended it.
+data EndedDay { score: Score, ended_at: u64 }
+
+pub type Scoreboard {
+  ended: Deque<EndedDay> = Deque(),  // The oldest that's kept comes first, and yesterday last.
+  today: u64 = 1,
+  score: Score = Score {},  // Today's.
+  waiting: Waiting = Waiting {},
+}
+
 pub Scoreboard is Bytes
 
 pub fn Scoreboard.new() -> Scoreboard { Scoreboard {} }
@@ -86,17 +107,32 @@ pub fn Scoreboard.drop_waiting(edit self) {
   @waiting = Waiting {}
 }
 
+// Takes the sequence number of a clear. A day in which no prediction was made goes on.
+pub fn Scoreboard.end_day(edit self, ended_at: u64) {
+  @drop_waiting()
+  if @score.is_empty() { return }
+  if @ended.size == max_ended_days { @ended.pop_front() }
+  @ended.push_back(EndedDay { score: replace(edit @score, Score {}), ended_at })
+  @today += 1
+}
+
 // ## Reading
+
+// A range of days, which includes both ends.
+pub data Days { first: u64, last: u64 } where first <= last
 
 pub data ScoreReport {
   sequence: u64,
+  first_day: u64,
+  last_day: u64,
+  ended_at: u64?,
   training: TallyReport,
   paused: TallyReport,
   dropped: u64,
   waiting: u64,
 }
 
-pub ScoreReport is Json
+pub ScoreReport is Json { writes_null = true }
 
 pub data TallyReport {
   moves: u64,
@@ -110,13 +146,28 @@ pub data TallyReport {
 
 pub TallyReport is Json { writes_null = true }
 
-pub fn Scoreboard.report(self, sequence: u64) -> ScoreReport {
+// Pools the days that were asked for, or today if none were. Returns none if any of them hasn't
+// begun or is no longer kept.
+pub fn Scoreboard.report(self, asked: Days?, sequence: u64) -> ScoreReport? {
+  days = asked else Days { first: @today, last: @today }
+  oldest = @today - u64(@ended.size)
+  if days.first < oldest or days.last > @today { return none }
+
+  (first, last) = (Int(days.first - oldest), Int(days.last - oldest))
+  var pooled = Score {}
+  for at in first..min(last + 1, @ended.size) { pooled.add(@ended[at].score) }
+  has_today = days.last == @today
+  if has_today { pooled.add(@score) }
+
   ScoreReport {
     sequence,
-    training: @score.training.report(),
-    paused: @score.paused.report(),
-    dropped: @score.dropped,
-    waiting: @waiting.count,
+    first_day: days.first,
+    last_day: days.last,
+    ended_at: if has_today { none } else { @ended[last].ended_at },
+    training: pooled.training.report(),
+    paused: pooled.paused.report(),
+    dropped: pooled.dropped,
+    waiting: if has_today { @waiting.count } else { 0 },
   }
 }
 

@@ -7,7 +7,7 @@ import ./event { Event, Message }
 import ./feed
 import ./main
 import ./plain_market { add }
-import ./plain_scores { expect_same_tally }
+import ./plain_scores { expect_same_score, expect_same_tally }
 import ./score { ScoreReport, TallyReport }
 
 with scenarios
@@ -78,14 +78,36 @@ const after_opening = TallyReport {
   r_squared: 0.0,
 }
 
-test "with no events, nothing is counted and every figure is null" {
+const no_such_day = `{"error":"no_such_day"}`
+
+test "with no events it's day 1, nothing is counted and every figure is null" {
   tally = `{"moves":0,"predictions":0,"hits":0,"misses":0,`
     + `"hit_rate":null,"mean_squared_error":null,"r_squared":null}`
   with_server(() => {
-    expect ask("score")
-      == `{"type":"score","sequence":0,`
-        + "\"training\":{tally},\"paused\":{tally},"
-        + `"dropped":0,"waiting":0}`
+    for request in ["score", "score 1", "score 1 1", " score  01 001 "] {
+      expect ask(request)
+        == `{"type":"score","sequence":0,"first_day":1,"last_day":1,"ended_at":null,`
+          + "\"training\":{tally},\"paused\":{tally},"
+          + `"dropped":0,"waiting":0}`
+    }
+  })
+}
+
+test "a day that hasn't begun is no such day, and the connection stays open" {
+  with_server(() => {
+    for request in ["score 2", "score 1 2", "score 4294967295"] {
+      expect ask(request) == no_such_day
+      expect ask("model").starts_with(`{"type":"model"`)
+    }
+  })
+}
+
+test "a day is a number from 1 to 4,294,967,295, and a range can't go backward" {
+  with_server(() => {
+    for days in ["0", "2 1", "-1", "1 1 1", "4294967296", "0 1", "1 4294967296", "+1", "1.0", "x"] {
+      reply = write_bytes("stranger {days}", "score {days}\n", 1s)
+      expect reply.bytes() == "\{\"error\":\"bad_request\"}\n" and reply.is_closed()
+    }
   })
 }
 
@@ -161,5 +183,106 @@ test "a reset, a freak move during a pause and an emptied side each drop the wai
     send(10, [add(8, :ask, 200, 5)])
     expect ask_score() is ScoreReport { dropped: 4, waiting: 0, .. }
     expect ask_score().training == after_opening and ask_score().paused == empty
+  })
+}
+
+// Only the clear that's numbered 7 ends a day.
+fn first_day() -> List<Event> {
+  [Event.clear] + opening() + [add(5, :bid, 91, 1), :clear, :clear]
+}
+
+const first_day_score = ScoreReport {
+  sequence: 8,
+  first_day: 1,
+  last_day: 1,
+  ended_at: 7,
+  training: after_opening,
+  paused: empty,
+  dropped: 1,
+  waiting: 0,
+}
+
+test "a clear ends the day only if a prediction was made in it, and drops the waiting ones" {
+  with_server(() => {
+    send(1, first_day())
+    expect ask_score() == ScoreReport {
+      sequence: 8,
+      first_day: 2,
+      last_day: 2,
+      ended_at: none,
+      training: empty,
+      paused: empty,
+      dropped: 0,
+      waiting: 0,
+    }
+
+    expect ask_score("score 1") == first_day_score
+  })
+}
+
+test "a day ends even if its only prediction was dropped or is still waiting" {
+  with_server(() => {
+    send(1, opening()[..3])
+    if each(false, true) { _ = ask("reset") }
+    send(4, [:clear])
+    expect ask_score("score 1") is ScoreReport { ended_at: some(4), dropped: 1, waiting: 0, .. }
+  })
+}
+
+test "a range pools its days' predictions, and a reset and a restart leave an ended day alone" {
+  with_server(() => {
+    send(1, first_day())
+    send(9, [add(1, :bid, 100, 5), add(2, :ask, 200, 5), add(3, :ask, 198, 5), add(4, :bid, 90, 1)])
+    second_day = TallyReport {
+      moves: 1,
+      predictions: 1,
+      hits: 0,
+      misses: 1,
+      hit_rate: 0.0,
+      mean_squared_error: 1.21,
+      r_squared: -0.21,
+    }
+
+    expect_same_tally(ask_score("score 2").training, second_day)
+    expect_same_score(ask_score("score 1 2"), ScoreReport {
+      sequence: 12,
+      first_day: 1,
+      last_day: 2,
+      ended_at: none,
+      training: TallyReport {
+        ..second_day,
+        moves: 2,
+        predictions: 3,
+        mean_squared_error: 67.07,
+        r_squared: -0.21 / 201.0,
+      },
+      paused: empty,
+      dropped: 1,
+      waiting: 1,
+    })
+
+    _ = ask("reset")
+    restart(each(Stop.all))
+    expect ask_score("score 1") == ScoreReport { ..first_day_score, sequence: 12 }
+    expect ask_score("score 2") is ScoreReport { dropped: 1, waiting: 0, .. }
+    expect_same_tally(ask_score("score 2").training, second_day)
+  })
+}
+
+test "today and the last 1,000 ended days are kept" {
+  day = opening() + [Event.clear]
+  with_server(() => {
+    _ = ask("pause")
+    send(1, List.filled(1000, day).join([]))
+    expect ask_score("score 1").ended_at == 5
+
+    send(5001, day)
+    if each(false, true) { restart(:sigterm) }
+    expect ask_score() is ScoreReport { first_day: 1002, last_day: 1002, .. }
+    expect ask("score 1") == no_such_day and ask("score 1 1002") == no_such_day
+    expect ask_score("score 2").ended_at == 10
+    expect ask_score("score 2 1001").ended_at == 5005
+    expect ask_score("score 2 1001").paused
+      == TallyReport { ..after_opening, moves: 1000, predictions: 2000 }
   })
 }

@@ -9,7 +9,7 @@ import ./book { Book, Level, Top }
 import ./event { Message, Rejection }
 import ./flow { Window }
 import ./model { Model, MoveLimit, Vector }
-import ./score { ScoreReport, Scoreboard }
+import ./score { Days, ScoreReport, Scoreboard }
 
 pub shared port Engine = state_machine.Machine<State, Command, Query, Answer, OutOfSequence, Report>
 
@@ -217,7 +217,7 @@ fn State.handle(edit self, message: Message) -> Rejection? fails OutOfSequence {
   if message.event is :clear {
     for edit window in @windows { window.clear() }
     @model.drop_pending()
-    @scoreboard.drop_waiting()
+    @scoreboard.end_day(@sequence)
     return none
   }
 
@@ -273,7 +273,8 @@ spec fn half_ticks_moved(before: Top, after: Top) -> Int {
 
 // ## Queries
 
-pub type Query = book(depth: Size) | imbalances | prediction | model | score
+// A score with no days is today's.
+pub type Query = book(depth: Size) | imbalances | prediction | model | score(Days?)
 
 // Each report says which message it's as of, so that a client can line them up.
 pub type Report =
@@ -282,6 +283,7 @@ pub type Report =
   | prediction(PredictionReport)
   | model(ModelReport)
   | score(ScoreReport)
+  | no_such_day
 
 pub Report is Json { tag = :member("type") }
 
@@ -389,7 +391,7 @@ pub fn State.look_up(self, query: Query) -> Report {
       moves_skipped: @model.moves_skipped,
       weights: @model.weights,
     })
-    :score => :score(@scoreboard.report(sequence))
+    :score(days) => :score(@scoreboard.report(days, sequence) else return :no_such_day)
   }
 }
 

@@ -93,13 +93,13 @@ fn PlainServer.handle(edit self, event: Event) -> Rejection? {
   if event is :clear {
     @history.clear()
     @trainer.samples.clear()
-    @scores.drop()
+    @scores.clear(@sequence)
     return none
   }
 
   if before.sample(@history) is some(sample) {
     @trainer.samples.push(sample)
-    @scores.waiting.push(@trainer.predict(sample))
+    @scores.predict(@trainer.predict(sample))
   }
 
   @history.push(plain_contribution(before, @book))
@@ -124,6 +124,14 @@ fn PlainServer.handle(edit self, event: Event) -> Rejection? {
 
 fn Vector.is_near(self, plain: [F64; 4]) -> Bool {
   (@bias - plain[0]).abs() < 1e-12 and every i, x in @windows { (x - plain[i + 1]).abs() < 1e-12 }
+}
+
+fn State.score(self, days: Days?) -> ScoreReport? {
+  match @look_up(:score(days)) {
+    :score(report) => report
+    :no_such_day => none
+    else => panic("wrong report")
+  }
 }
 
 fn expect_same_reports(state: State, plain: PlainServer) {
@@ -157,8 +165,8 @@ fn expect_same_reports(state: State, plain: PlainServer) {
     expect prediction.features is none and prediction.next_change is none
   }
 
-  :score(today) = state.look_up(:score) else panic("wrong report")
-  expect_same_score(today, plain.scores.report(plain.sequence))
+  today = plain.scores.days.size
+  expect_same_score(state.score(none), plain.scores.report(today, today, plain.sequence))
 
   sequences = [levels.sequence, imbalances.sequence, learned.sequence, prediction.sequence]
   expect sequences.all(sequence => sequence == plain.sequence)
@@ -264,6 +272,13 @@ test "every report agrees with a plain server, whenever clients pause, resume, r
   for i, event in each_market(400, edit rng) {
     for command in random_controls(edit rng) + [:feed(Message { sequence: u64(i + 1), event })] {
       execute_in_both(edit state, edit plain, command)
+    }
+  }
+
+  for last in 1..=plain.scores.days.size + 1 {
+    for first in 1..=last {
+      shown = state.score(Days { first: u64(first), last: u64(last) })
+      expect_same_score(shown, plain.scores.report(first, last, plain.sequence))
     }
   }
 }
