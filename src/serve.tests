@@ -477,7 +477,7 @@ test "a shutdown acknowledges all that's saved to a feed that's behind with its 
 
   with Engine = state_machine.new() {
     state.run_engine("data", () => {
-      :model(saved) = state_machine.look_up(Engine, :model) else panic("wrong report")
+      :model(saved) = state_machine.look_up(Engine, :model).value else panic("wrong report")
       expect 100_000 < saved.sequence < 200_000
       expect heard.acks() == List.filled_by(Int(saved.sequence), i => (2, i + 1))
     })

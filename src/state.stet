@@ -11,10 +11,14 @@ import ./flow { Window }
 import ./model { Model, MoveLimit, Vector }
 import ./score { Days, ScoreReport, Scoreboard }
 
-pub shared port Engine = state_machine.Machine<State, Command, Query, Answer, OutOfSequence, Report>
+pub shared port Engine =
+  state_machine.Machine<State, Command, Query, Answer, OutOfSequence, BoxedReport>
 
 pub type Call = state_machine.Call<Command, Query>
-pub type Reply = state_machine.Reply<Answer, OutOfSequence, Report>
+pub type Reply = state_machine.Reply<Answer, OutOfSequence, BoxedReport>
+
+// A score is large, and without the box each of the feed's replies would take as much room.
+pub type BoxedReport = Box<Report>
 
 pub type State {
   sequence: u64 = 0,  // The number of the last message that was accepted or rejected.
@@ -49,7 +53,7 @@ pub fn run_engine(folder: Path, serve: concurrent fn() fails error.Error) {
     folder,
     State.new,
     execute: State.execute,
-    look_up: State.look_up,
+    look_up: (state, query) => Box.of(state.look_up(query)),
     serve: serve,
     precheck: State.precheck,
   )
@@ -65,7 +69,7 @@ pub proof fn commands_read_back(command: Command) {
   claim bytes.try_decode<Command>(bytes.encode(command)) == command
 }
 
-pub type Answer = handled(sequence: u64, rejection: Rejection?) | report(Report)
+pub type Answer = handled(sequence: u64, rejection: Rejection?) | report(BoxedReport)
 
 // A message that isn't the next one. Each case has the number of the last one that was handled.
 pub type OutOfSequence = duplicate(last: u64) | gap(last: u64)
@@ -149,7 +153,7 @@ pub fn State.execute(edit self, command: Command) -> Answer fails OutOfSequence 
     identical(self, State { ..old self, model: @model, scoreboard: @scoreboard })
       and succeeds
       and result is :report(report)
-      and identical(report, @look_up(:model))
+      and identical(report.value, @look_up(:model))
   }
 
   // A pause or a resume sets the switch and forgets nothing. A reset does the opposite.
@@ -179,7 +183,7 @@ pub fn State.execute(edit self, command: Command) -> Answer fails OutOfSequence 
     :limit(ticks) => @model.set_move_limit(ticks)
   }
 
-  :report(@look_up(:model))
+  :report(Box.of(@look_up(:model)))
 }
 
 // The engine calls this first, so that a message that's out of sequence isn't logged.
