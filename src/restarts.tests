@@ -6,10 +6,12 @@ import server/scenarios {
   close, connect_to, kill, power_loss, send_sigterm, set_disk_fault, start, wait, write_bytes,
   write_bytes_until,
 }
+import ./client
 import ./event { Event, Message }
 import ./feed
 import ./main
 import ./plain_market { add, random_events }
+import ./score { Days }
 import ./state { Query, State }
 
 with scenarios
@@ -44,8 +46,10 @@ fn ask(requests: Str) -> Text {
   write_bytes("client", requests, 10s).bytes().utf8_lossy()
 }
 
-// JSON has every bit of a float, so equal reports mean equal weights.
-fn reports() -> Text { ask("book 100\nimbalances\nprediction\nmodel\n") }
+// JSON has every bit of a float, so equal reports mean equal weights and scores.
+fn reports() -> Text {
+  ask("book 100\nimbalances\nprediction\nscore\nscore 1\nscore 2\nmodel\n")
+}
 
 fn expected_reports(events: [Event]) -> Text {
   var state = State.new()
@@ -53,8 +57,16 @@ fn expected_reports(events: [Event]) -> Text {
     _ = state.execute(:feed(Message { sequence: u64(i + 1), event }))
   }
 
-  queries: List<Query> = [:book(100), :imbalances, :prediction, :model]
-  queries.map(query => "{json.encode(state.look_up(query))}\n").join("")
+  queries: List<Query> = [
+    :book(100),
+    :imbalances,
+    :prediction,
+    :score(none),
+    :score(Days { first: 1, last: 1 }),
+    :score(Days { first: 2, last: 2 }),
+    :model,
+  ]
+  queries.flat_map(query => client.encode_report(state.look_up(query))).utf8_lossy()
 }
 
 fn last_saved() -> Int { json.parse(ask("model\n")).at("sequence").int() }
@@ -171,7 +183,7 @@ test "a clear that's out of sequence does nothing, and one during a pause surviv
     replies = reports().lines().map(line => copy line)
     expect replies[0] == `{"type":"book","sequence":10,"bids":[],"asks":[]}`
     expect replies[1].count(`"events":0,"imbalance":0`) == 3
-    expect replies[3].ends_with(
+    expect replies[6].ends_with(
       `"is_training":false,"move_limit":50,"moves_learned":1,"moves_skipped":0,`
         + `"weights":{"bias":0.01,"windows":[0,0,0]}}`
     )

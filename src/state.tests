@@ -317,4 +317,30 @@ test "a state that's saved and loaded after each command goes on just as the ori
 
   expect loaded.book.orders == original.book.orders
   expect loaded.windows == original.windows and loaded.model == original.model
+  expect loaded.scoreboard == original.scoreboard
+}
+
+test "an ended day's score keeps every bit, whatever follows it, and through saving and loading" (
+  seed: u64,
+) {
+  var state = State.new(), rng = random.new(seed), ended = List<ScoreReport>()
+  for i, event in with_clears(with_stubs(random_events(rng.next(), 400), edit rng), edit rng) {
+    for command in random_controls(edit rng) + [:feed(Message { sequence: u64(i + 1), event })] {
+      _ = state.execute(command)
+    }
+
+    if rng.below(20) == 0 {
+      state = bytes.try_decode<State>(bytes.encode(state)) else panic("the state didn't load")
+    }
+
+    for day in ended {
+      expect state.score(Days { first: day.first_day, last: day.last_day })
+        == ScoreReport { ..day, sequence: state.sequence }
+    }
+
+    next = u64(ended.size + 1)
+    if state.score(Days { first: next, last: next }) is some(day) and day.ended_at is not none {
+      ended.push(day)
+    }
+  }
 }

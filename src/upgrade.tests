@@ -1,7 +1,7 @@
 // The real main opens data that an earlier build saved.
 import codec
 import server/scenarios { connect_to, main_host, start, write_bytes }
-import ./event { Message }
+import ./event { Event, Message }
 import ./feed
 import ./main
 import ./plain_market { add }
@@ -19,6 +19,18 @@ const saved_before_limits = """
   60296ae463723f8282c47df3e2000000000000f03ff103922449922449e23f922449922449e23f922449922449e23f01
   a3034e6dc5b56ab7ec0406fe0403fb4a0bec0406fe040318640bec0406fe040319e8030b0a0a32313834323133343936
   2031200a
+  """
+
+// The build before the scores wrote this at a clean stop. It had been sent a bid of 5 at 100, an
+// ask of 5 at 200 and a bid of 1 at 90. So one prediction was waiting.
+const saved_before_scores = """
+  0a0a0a0a0a0a0a0a0a0a0a0a0a0a0a0a0a0a0a0a0a0a0a0a0a0a0a0a0a0a0a0a0a0a0a0a0a0a0a0a0a0a0a0a0a0a0a37
+  3731323032323539202332203333340a0a323533393534343033332030205384ac4b2bd3d1d67df363620183e4496e4e
+  aac4c0ca99186405620283e4496e4eaac4c060d018c805620383e4496e4eaac4c0ca99185a010386fbbb1efd4027417c
+  5e749683e61832008282c47df3e20000000000000000f103000000000000000000000000000000000000000000000000
+  00018380c149dc45e48282c47df3e20000000000000000f1030000000000000000000000000000000000000000000000
+  008282c47df3e2000000000000f03ff10300000000000000000000000000000000000000000000000001a3034e6dc5b5
+  6ab7ec0305fbbb00fb4a00ec0305fbbb00186400ec0305fbbb0019e803000a0a323138343231333439362031200a
   """
 
 fn put_in_data_folder(hex: Str) {
@@ -62,5 +74,37 @@ test "data from before the move limit opens as it was, with a limit of 50 and no
         + ["0.0044002591411564625"; 3].join(",")
         + "]}}"
     )
+
+    // But only the three new predictions are scored.
+    expect ask("score").contains(`"training":{"moves":1,"predictions":3,`)
+  })
+}
+
+fn send_fourth(event: Event) {
+  connect_to("feed", 7001)
+  _ = write_bytes("feed", feed.encode(Message { sequence: 4, event }), 1s)
+}
+
+test "data from before the scores opens on day 1, and its waiting prediction is in no score" {
+  scenarios.run(main.main, autostart: false, () => {
+    put_in_data_folder(saved_before_scores)
+    start(["--feed-port", "7001", "--client-port", "8090"])
+    expect ask("book").ends_with(
+      `"sequence":3,"bids":[{"price":100,"quantity":5},{"price":90,"quantity":1}],`
+        + `"asks":[{"price":200,"quantity":5}]}`
+    )
+    opened = ask("score")
+    expect opened.contains(`"sequence":3,"first_day":1,"last_day":1,"ended_at":null,`)
+    expect opened.count(`"moves":0,"predictions":0,`) == 2
+    expect opened.ends_with(`"dropped":0,"waiting":0}`)
+
+    if each(true, false) {
+      send_fourth(add(4, :bid, 120, 5))
+      expect ask("score").contains(`"training":{"moves":1,"predictions":1,`)
+      expect ask("model").contains(`"bias":0.1,`)
+    } else {
+      send_fourth(:clear)
+      expect ask("score") == opened.replace(`"sequence":3`, `"sequence":4`)
+    }
   })
 }

@@ -1,5 +1,6 @@
 #!/usr/bin/env python3
 """Fills the built server's book, checks it after a kill and after a clean stop, and clears it.
+Then it pools as many days' scores as are kept.
 
 The frames are packed here from README.md's table, with none of the program's own code.
 The test runner sets PROGRAM and PORT.
@@ -14,6 +15,7 @@ import time
 
 MAX_ORDERS = 1_000_000
 MAX_DEPTH = 10_000
+MAX_ENDED_DAYS = 1000
 MAX_U32 = 2**32 - 1
 ACCEPTED, WOULD_CROSS, BOOK_FULL, MALFORMED = 0, 1, 5, 9
 
@@ -54,7 +56,7 @@ def add(sequence, order, side, price, quantity):
 
 
 def reports():
-    return exchange(CLIENT_PORT, b"book %d\nimbalances\nprediction\nmodel\n" % MAX_DEPTH)
+    return exchange(CLIENT_PORT, b"book %d\nimbalances\nprediction\nmodel\nscore 1\n" % MAX_DEPTH)
 
 
 def price_of(order):
@@ -81,12 +83,14 @@ try:
     assert feed([b"POST / HTTP/1.1\r\n\r\n", add(last + 6, last, 0, 1, 1)]) == [(MALFORMED, 0)]
 
     before = reports()
-    book, imbalances, _, model = map(json.loads, before.splitlines())
+    book, imbalances, _, model, score = map(json.loads, before.splitlines())
     assert book["sequence"] == last + 5
     assert len(book["bids"]) == len(book["asks"]) == MAX_DEPTH
     assert book["asks"][0] == {"price": price_of(last - 1), "quantity": MAX_U32}
     assert [window["imbalance"] for window in imbalances["windows"]] == [-MAX_U32] * 3
     assert model["moves_learned"] == MAX_ORDERS - 2
+    assert (score["training"]["moves"], score["training"]["predictions"]) == (MAX_ORDERS - 2,) * 2
+    assert (score["dropped"], score["waiting"]) == (0, 3)
 
     # The largest replies, asked for all at once.
     assert exchange(CLIENT_PORT, b"book %d\n" % MAX_DEPTH * 100).count(b"\n") == 100
@@ -109,15 +113,40 @@ try:
     print(f"cleared in {time.monotonic() - began:.2f} s")
 
     cleared = reports()
-    book, imbalances, _, kept = map(json.loads, cleared.splitlines())
+    book, imbalances, _, kept, ended = map(json.loads, cleared.splitlines())
     assert (book["bids"], book["asks"]) == ([{"price": MAX_U32, "quantity": 2}], [])
     assert [(each["events"], each["imbalance"]) for each in imbalances["windows"]] == [(1, 2)] * 3
     assert kept == {**model, "sequence": last + 8}
+    assert ended == dict(score, sequence=last + 8, ended_at=last + 7, dropped=4, waiting=0)
 
     server.kill()
     server.wait()
     server = start()
     assert reports() == cleared, "a kill undid the clear"
+
+    # Each of these days has one move, and it's the largest that there can be on one side.
+    assert b"move_limit" in exchange(CLIENT_PORT, b"limit %d\n" % MAX_U32)
+    frames = [struct.pack(">BQ", 5, last + 9)]
+    for at in range(last + 10, last + 10 + 4 * MAX_ENDED_DAYS, 4):
+        frames += [add(at, 1, 0, 0, 1), add(at + 1, 2, 1, MAX_U32, 1), add(at + 2, 3, 1, 1, 1)]
+        frames.append(struct.pack(">BQ", 5, at + 3))
+    assert {status for status, _ in feed(frames)} == {ACCEPTED}
+
+    all_days = b"score 2 %d\n" % (MAX_ENDED_DAYS + 2)
+    began = time.monotonic()
+    (pooled,) = set(exchange(CLIENT_PORT, all_days * 1000).splitlines())
+    print(f"pooled every day 1000 times in {time.monotonic() - began:.2f} s")
+    training = json.loads(pooled)["training"]
+    assert training["moves"] == training["predictions"] == MAX_ENDED_DAYS
+    assert 0 < training["r_squared"] < 1
+
+    server.kill()
+    server.wait()
+    server = start()
+    assert exchange(CLIENT_PORT, all_days + b"score 1\n").splitlines() == [
+        pooled,
+        b'{"error":"no_such_day"}',
+    ]
 
     for path in ["data"] + [f"data/{name}" for name in os.listdir("data")]:
         assert os.stat(path).st_mode & 0o077 == 0, f"other users can read {path}"
