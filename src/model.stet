@@ -60,7 +60,8 @@ pub fn Model.new() -> Model {
 pub fn Model.predict(self, features: Vector) -> F64 { @weights.dot(features) }
 
 pub fn Model.is_within_limit(self, half_ticks: Int) -> Bool {
-  half_ticks.abs() <= 2 * Int(@move_limit)
+  limit = 2 * Int(@move_limit)
+  -limit <= half_ticks <= limit
 }
 
 // Takes the features from just before an event, and how many half ticks that event moved the mid

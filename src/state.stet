@@ -27,6 +27,8 @@ pub type State {
   model: Model,
   scoreboard: Scoreboard = Scoreboard.new(),  // Data from before the scores has none.
 }
+  // Each prediction and each ended day took a message of its own, so no score can overflow.
+  claim @scoreboard.counted() + (@scoreboard.today - 1) <= @sequence
 
 pub State is Bytes
 
@@ -147,6 +149,36 @@ pub fn State.execute(edit self, command: Command) -> Answer fails OutOfSequence 
     identical(@model.weights, old @model.weights) and @model.awaits_nothing()
   }
 
+  // **Counted once.** Each prediction adds one to its day's count, and nothing else changes that.
+  spec prediction = prediction_made_by(command, old self)
+  claim @scoreboard.counted_on(old @scoreboard.today)
+    == (old @scoreboard).counted_on(old @scoreboard.today) + if prediction is none { 0 } else { 1 }
+
+  // **No hindsight.** What's scored is the `next_change` that a client would have been given.
+  claim before Scoreboard.add_prediction(_, value) { identical(prediction, some(value)) }
+
+  // **An ended day** never changes while it's kept.
+  claim score.keeps_ended_days(old @scoreboard, @scoreboard)
+
+  // A prediction waits, or is scored or dropped with the others. Otherwise only a reset or a clear
+  // changes a score, and only a clear ends a day.
+  spec is_clear = command is :feed(Message { event: :clear, .. }) and is_due(command, old @sequence)
+  claim if prediction is some(value) {
+    @scoreboard.today == old @scoreboard.today
+      and score.has_recorded(
+        old @scoreboard,
+        @scoreboard,
+        value,
+        fate(old @book.top(), @book.top(), old @model),
+      )
+  } else if is_clear and (old @scoreboard).counted_on(old @scoreboard.today) > 0 {
+    score.has_ended_day(old @scoreboard, @scoreboard, @sequence)
+  } else if is_clear or command is :reset {
+    score.has_dropped_waiting(old @scoreboard, @scoreboard)
+  } else {
+    identical(@scoreboard, old @scoreboard)
+  }
+
   // **Clients** can't change the book, the windows or the sequence number, and are told what the
   // model is now.
   claim if command is not :feed(_) {
@@ -206,6 +238,28 @@ spec fn has_been_handled(command: Command, last: u64) -> Bool {
   command is :feed(message) and message.sequence <= last
 }
 
+// An accepted event other than a clear makes the prediction that a client would be given, if any.
+spec fn prediction_made_by(command: Command, state: State) -> F64? {
+  :feed(message) = command else return none
+  is_accepted =
+    is_due(command, state.sequence) and book.is_acceptable(state.book.orders, message.event)
+  if not is_accepted or message.event is :clear { return none }
+  :prediction(report) = state.look_up(:prediction) else return none
+  report.next_change
+}
+
+spec fn fate(before: Top, after: Top, predictor: Model) -> score.Fate {
+  (some(old_bid), some(old_ask), some(bid), some(ask)) =
+    (before.bid, before.ask, after.bid, after.ask) else return :drop
+  half_ticks = Int(bid.price) + ask.price - old_bid.price - old_ask.price
+  if half_ticks == 0 { return :wait }
+  if half_ticks.abs() > 2 * predictor.move_limit {
+    :drop
+  } else {
+    :score(half_ticks, predictor.is_training)
+  }
+}
+
 fn State.check_sequence(self, message: Message) fails OutOfSequence {
   if message.sequence <= @sequence { fail :duplicate(@sequence) }
   if message.sequence - 1 > @sequence { fail :gap(@sequence) }
@@ -229,7 +283,7 @@ fn State.handle(edit self, message: Message) -> Rejection? fails OutOfSequence {
 
   // The model goes first, since it mustn't see the event that it's meant to predict.
   if features(@windows, before) is some(known) {
-    @score_and_train(known, mid_change(before, after))
+    score_and_train(edit @scoreboard, edit @model, known, mid_change(before, after))
   }
 
   contribution = flow.contribution(before, after)
@@ -238,17 +292,24 @@ fn State.handle(edit self, message: Message) -> Rejection? fails OutOfSequence {
 }
 
 // Takes the features from just before an event, and how many half ticks it moved the mid price.
-fn State.score_and_train(edit self, known: Vector, half_ticks: Int?) {
-  @scoreboard.add_prediction(@model.predict(known))
+fn score_and_train(
+  edit scoreboard: Scoreboard,
+  edit predictor: Model,
+  known: Vector,
+  half_ticks: Int?,
+) {
+  proved require scoreboard.counted() < u64.max_value()
+
+  scoreboard.add_prediction(predictor.predict(known))
   match half_ticks {
     some(0) => {}
-    some(moved) if @model.is_within_limit(moved) =>
-      @scoreboard.score_waiting(moved, @model.is_training)
-    else => @scoreboard.drop_waiting()
+    some(moved) if predictor.is_within_limit(moved) =>
+      scoreboard.score_waiting(moved, predictor.is_training)
+    else => scoreboard.drop_waiting()
   }
 
   // This comes last, so that no prediction is made with weights that have seen its answer.
-  @model.observe(known, half_ticks)
+  predictor.observe(known, half_ticks)
 }
 
 // There's nothing to predict unless the book has both sides.
@@ -361,6 +422,14 @@ pub fn State.look_up(self, query: Query) -> Report {
       and report.moves_learned == @model.moves_learned
       and report.moves_skipped == @model.moves_skipped
       and identical(report.weights, @model.weights)
+  }
+
+  claim if query is :score(days) {
+    match result {
+      :score(report) => @scoreboard.is_reported(days, @sequence, report)
+      :no_such_day => @scoreboard.is_reported(days, @sequence, none)
+      else => false
+    }
   }
 
   sequence = @sequence
