@@ -114,7 +114,6 @@ fn best_levels(totals: Totals, orders: Orders, side: Side, depth: Size) -> List<
   best_first = if side is :bid { totals.iter().descending() } else { totals.iter() }
   var levels = List<Level>()
   for entry in best_first {
-    invariant levels.size <= depth and levels.size <= all.size
     invariant _rest.entries()
       == if side is :bid { all[..all.size - levels.size] } else { all[levels.size..] }
 
