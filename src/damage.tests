@@ -45,15 +45,18 @@ test "a damaged snapshot or log stops the server with code 4, and is left as it 
   })
 }
 
-// These are written as a State and a Window are, but they have no rules.
+// These are written as a State and its parts are, but they have no rules.
 data UncheckedState is Bytes {
   sequence: u64,
   book: List<(OrderId, Order)>,
   windows: [UncheckedWindow; 3],
   model: Model,
+  scoreboard: UncheckedScoreboard,
 }
 
 data UncheckedWindow is Bytes { length: Int, contributions: List<Int>, imbalance: Int }
+data UncheckedScoreboard is Bytes { today: u64, waiting: UncheckedWaiting }
+data UncheckedWaiting is Bytes { count: u64, rises: u64 }
 
 shared port Forger = state_machine.Machine<UncheckedState, Command, (), (), OutOfSequence, ()>
 
@@ -75,7 +78,7 @@ fn save_unchecked(saved: UncheckedState) {
   })
 }
 
-type Flaw = crossed_book | wrong_sum | overfull_window
+type Flaw = crossed_book | wrong_sum | overfull_window | lost_day | extra_predictions | extra_rises
 
 test "a snapshot that has good checksums and breaks a rule stops the server with code 4" {
   bid = Order { side: :bid, price: 99, quantity: 5 }
@@ -84,17 +87,23 @@ test "a snapshot that has good checksums and breaks a rule stops the server with
     book: [(1, bid), (2, Order { side: :ask, price: 100, quantity: 7 })],
     windows: [UncheckedWindow { length: 10, contributions: [5, -7], imbalance: -2 }; 3],
     model: Model.new(),
+    scoreboard: UncheckedScoreboard { today: 1, waiting: UncheckedWaiting { count: 1, rises: 1 } },
   }
 
   saved.windows[1].length = 100
   saved.windows[2].length = 1000
 
-  flaw = each<Flaw?>(none, :crossed_book, :wrong_sum, :overfull_window)
+  flaw = each<Flaw?>(
+    none, :crossed_book, :wrong_sum, :overfull_window, :lost_day, :extra_predictions, :extra_rises,
+  )
   match flaw {
     none => {}
     some(:crossed_book) => saved.book[1].1.price = bid.price
     some(:wrong_sum) => saved.windows[2].imbalance = 2
     some(:overfull_window) => saved.windows[0].contributions.grow_to(11, 0)
+    some(:lost_day) => saved.scoreboard.today = 2
+    some(:extra_predictions) => saved.scoreboard.waiting.count = 3
+    some(:extra_rises) => saved.scoreboard.waiting.rises = 2
   }
 
   scenarios.run(main.main, autostart: false, () => {
@@ -106,5 +115,6 @@ test "a snapshot that has good checksums and breaks a rule stops the server with
 
     expect try_to_start() is none
     expect write_bytes("client", "imbalances\n", 1s).contains(`"events":2,"imbalance":-2`)
+    expect write_bytes("client", "score\n", 1s).contains(`"waiting":1}`)
   })
 }

@@ -21,3 +21,14 @@ test "predictions that are almost right about a huge move have their own small e
   expect tally.mean_squared_error is some(error)
     and (error - offset * offset).abs() <= 1e-3 * offset * offset
 }
+
+type HalfTicks = Int where 1 <= it <= 2 * 4_294_967_295
+
+test "the mean squared error is never negative, however close the predictions are" (
+  half_ticks: HalfTicks,
+  offsets: List<i8>,
+) {
+  change = F64(half_ticks) / 2.0
+  predictions = [change] + offsets.map(offset => change * (1.0 + F64(offset) * F64.epsilon()))
+  expect tally_of(predictions, half_ticks).mean_squared_error is some(error) and error >= 0.0
+}
