@@ -1,13 +1,13 @@
 # Order flow imbalance predictor
 
-A server to run beside a replayed market feed. It keeps a limit order book, measures order-flow imbalance over the last 10, 100 and 1,000 events, and trains a linear model online to predict the next move of the mid price. All of that survives a restart.
+A server to run beside a replayed market feed. It keeps a limit order book, measures order-flow imbalance over the last 10, 100 and 1,000 events, and trains a linear model online to predict the next move of the mid price. It scores those predictions, day by day. All of that survives a restart.
 
 ## Running it
 
     stet build
     tmp/main --feed-port 7001 --client-port 7002 --data data
 
-It prints `ready` once it's listening, on this machine only, and there's no sign-in. Stop it with Ctrl-C or SIGTERM, and do that before you switch to a new build, which won't replay a log that another build left in a crash. This build opens data from before the move limit, with a limit of 50 and no moves skipped. The earlier build can't open it again afterward, so keep a copy if you may go back.
+It prints `ready` once it's listening, on this machine only, and there's no sign-in. Stop it with Ctrl-C or SIGTERM, and do that before you switch to a new build, which won't replay a log that another build left in a crash. This build opens data from before the scores on day 1 with nothing counted, and data from before the move limit with a limit of 50 and no moves skipped too. An earlier build can't open it again afterward, so keep a copy if you may go back.
 
 This sends three orders, and asks for the prediction:
 
@@ -50,7 +50,7 @@ Each message gets an acknowledgment, in order: a status (1 byte), and the number
 | 9 | Malformed. The number is 0, and the connection closes |
 
 ### One day after another
-A recorded day ends with orders still resting, so send a clear before the next one. In sequence it's always accepted, even on an empty book or during a pause. It frees every id, and nothing of the day before is carried over but the weights. The two counts, the limit and a pause stay as they are.
+A recorded day ends with orders still resting, so send a clear before the next one. In sequence it's always accepted, even on an empty book or during a pause. It frees every id, and nothing of the day before is carried over but the weights. The two counts, the limit and a pause stay as they are. It also ends the day's [score](#scores).
 
 ```python
 import socket, struct
@@ -85,6 +85,7 @@ A request is a line of text, and its reply is a line of JSON with its `type` and
 | `imbalances` | `windows`: each one's `length`, the `events` now in it, and its `imbalance` |
 | `prediction` | `mid`, the expected `next_change` in ticks, and the `features`. They're null unless the book has both sides |
 | `model` | `is_training`, `move_limit`, `moves_learned`, `moves_skipped` and the `weights` |
+| `score`, `score A`, `score A B` | The [score](#scores) of today, of day A, or of days A to B together |
 | `pause`, `resume`, `reset` | The same as `model`, once the change is on disk |
 | `limit N` | The same. It sets `move_limit` to N ticks, from 1 to 4,294,967,295 |
 
@@ -95,29 +96,88 @@ An event's contribution is the quantity that it adds at the best bid or takes fr
 
 A move that's larger than `move_limit`, up or down, says nothing about order flow, so it's skipped: the weights stay as they are, and the predictions that were waiting for it are dropped. Its event enters the book and the windows as usual. The limit is 50 ticks until a client changes it, and a move is judged by the limit in force when it happens.
 
+## Scores
+Each accepted event other than a clear makes one prediction, if the book has both sides just before it. That's the `next_change` that a client would have been given then. It waits for the next move of the mid price, which may be that event's own. A move within the limit scores all the waiting predictions. A larger move drops them unscored, even during a pause, and so do the emptying of a side, a clear and a reset.
+
+Days are numbered from 1. A clear ends the day if any prediction was made in it, and the ones that it drops belong to that day. Otherwise the day goes on, so an opening clear makes no empty day. Today and the last 1,000 ended days are kept.
+
+In a request, a day is from 1 to 4,294,967,295, and A can't be above B. If any of the days hasn't begun or is no longer kept, the reply is `{"error":"no_such_day"}`, and the connection stays open. A range pools its days' predictions, and doesn't average their figures.
+
+| In the reply | Meaning |
+|-|-|
+| `first_day`, `last_day` | The days that it covers |
+| `ended_at` | The sequence number of the clear that ended the last of them, or null if that's today |
+| `training`, `paused` | A tally of the predictions whose move came while training was on, and one of the rest |
+| `dropped`, `waiting` | Counts of predictions. Only today has any waiting |
+
+| In a tally | Meaning |
+|-|-|
+| `moves`, `predictions` | How many were scored |
+| `hits`, `misses` | The predictions with their move's sign, and with the opposite sign. A prediction of 0 is neither |
+| `hit_rate` | Hits over hits plus misses |
+| `mean_squared_error` | The mean over predictions of (move − prediction)², with both in ticks |
+| `r_squared` | 1 less the ratio of that error to the error of always predicting 0. It's negative if the model did worse than that |
+
+A figure with nothing to divide by is null.
+
+### Training on some days and testing on another
+Replay the training days, pause, replay the test day, and read its `paused` tally. Wait for a day's last acknowledgment before you pause, or the pause may overtake it. This carries on from the example under "One day after another", whose `send`, `add`, `CLEAR` and `number` it uses.
+
+```python
+import json
+
+client = socket.create_connection(("127.0.0.1", 7002)).makefile("rw")
+
+def ask(request):
+    print(request, file=client, flush=True)
+    return json.loads(client.readline())
+
+def replay(day):
+    global number
+    for message in day + [CLEAR]:
+        number += 1
+        assert send(number, *message)[0] <= 5  # It was accepted or rejected.
+
+def rising_day(price):
+    return [add(1, 1, price + 20, 5)] + [add(2 + i, 0, price + i, 5) for i in range(10)]
+
+replay([])  # End any day that's under way.
+ask("resume")
+first = ask("score")["first_day"]
+for price in [100, 110, 120]:
+    replay(rising_day(price))
+
+ask("pause")
+replay(rising_day(130))
+
+print(ask(f"score {first} {first + 2}")["training"])  # {'moves': 27, 'predictions': 27, …
+print(ask(f"score {first + 3}")["paused"])  # {'moves': 9, 'predictions': 9, 'hits': 9, …
+```
+
 ## What's proved
 These hold of every command that the engine runs or replays, and every query that it answers.
 
-- **The book.** Every resting bid is below every resting ask. An event is rejected exactly when it would cross the book or has one of the other faults above. The reason that it's given is true, and the book, the windows and the model are untouched. An accepted event other than a clear changes just the order that it names, as it says.
+- **The book.** Every resting bid is below every resting ask. An event is rejected exactly when it would cross the book or has one of the other faults above. The reason that it's given is true, and the book, the windows, the model and the scores are untouched. An accepted event other than a clear changes just the order that it names, as it says.
 - **The windows.** Each one's imbalance is the sum of the contributions inside it. Each accepted event other than a clear enters every window, and pushes out only the oldest. A contribution is the paper's formula on the real best bid and ask, with an empty side as no quantity at the worst price.
 - **Order.** Only the message with the next number is handled. Any other changes nothing, and is rightly called a duplicate or a gap, with the last number that was handled.
 - **Training.** A message can change the weights only if training is on and it moves the mid price by no more than the limit, and each such move adds one to `moves_learned`. Each larger move during training adds one to `moves_skipped` instead, and drops the predictions that were waiting. Nothing else in the feed changes either count, or the limit. The step that the weights take is only tested.
 - **A clear.** In sequence it's never rejected. It leaves no order in the book, no event in a window and no prediction waiting, and it keeps the weights, both counts, the limit and a pause.
+- **Scoring.** Each prediction is counted exactly once, on its own day, as scored, dropped or waiting. It goes into the score at the value that a client would have been given just before its event. Which of the three it is, its tally, whether it's a hit or a miss, and when a day ends are all as "Scores" says. A reset drops the waiting predictions, and no other command of a client's changes a score. What's stored of an ended day never changes while it's kept. Adding up the squared errors is only tested.
 - **Clients' commands.** `pause`, `resume`, `limit` and `reset` leave the book, the windows and the sequence number alone. `pause` always turns training off, `resume` turns it on, `limit` sets the limit, and none of them changes anything else. `reset` zeroes the weights and both counts, and keeps the limit and a pause.
-- **Clients' reads.** The levels are the book's best, in order, with the totals of their orders, none skipped, and never crossed. The imbalances, the weights, the counts and the limit are the current ones. While the book has both sides, paused or not, `mid` is halfway between them and `next_change` is the weights times the features shown. Working out the features is only tested.
+- **Clients' reads.** The levels are the book's best, in order, with the totals of their orders, none skipped, and never crossed. The imbalances, the weights, the counts and the limit are the current ones. While the book has both sides, paused or not, `mid` is halfway between them and `next_change` is the weights times the features shown. Working out the features is only tested. A score is refused just when one of its days hasn't begun or is no longer kept. Otherwise it has the right days and `ended_at`, and each count is the sum of those days' counts. Working out `hit_rate`, `mean_squared_error` and `r_squared` is only tested.
 
 These are proved of the formats.
 
 - **The feed.** Decoding an encoded message gives back the same message, and the decoder accepts exactly the layouts above. The messages that are taken from a connection's input are just the whole ones at its front, in order, and the rest is kept. A client's request likewise takes just its own line. No input makes either reader crash.
-- **Saving.** The book's orders, the windows, every bit of the model and each logged command load as they were saved. That's proved of each part. The snapshot that holds them together, with the sequence number, is only tested.
+- **Saving.** The book's orders, the windows, every bit of the model, of a day's two tallies and dropped count and of the waiting predictions, and each logged command load as they were saved. That's proved of each part. The snapshot that holds them together, with the sequence number and the list of days, is only tested.
 
 No query can crash the engine. Nor can a command, except in the code that adds to a window or trains the model, or by overflowing a 64-bit count. That code is tested with the largest values. All the proofs assume that memory doesn't run out.
 
 ## What's checked at run time
-Saved data is checked each time it's loaded: its checksums, that the book isn't crossed and repeats no id, and that each window is within its length and adds up. If it fails, the server exits with code 4. But after a crash, a log that has lost its end passes these checks, and the server starts without those events. So stop the server before you copy its data.
+Saved data is checked each time it's loaded: its checksums, that the book isn't crossed and repeats no id, that each window is within its length and adds up, that the right number of days is kept, and that the scores count no more predictions than there were messages. If it fails, the server exits with code 4. But after a crash, a log that has lost its end passes these checks, and the server starts without those events. So stop the server before you copy its data.
 
 ## What's only tested
-- Restarts, after simulated kills, power cuts and disk faults, and a real kill with a full book. That includes keeping clears and limits. So are the refusal of damaged data, and opening an earlier build's.
-- The features and the weights, against a plain version of the server, through pauses, resets, new limits, stub quotes and clears.
+- Restarts, after simulated kills, power cuts and disk faults, and a real kill with a full book. That includes keeping clears, limits and scores. So are the refusal of damaged data, and opening an earlier build's.
+- The features, the weights and a score's three figures, against a plain version of the server, through pauses, resets, new limits, stub quotes and clears. So is that the mean squared error is never negative, and that an ended day's figures keep every digit.
 - All that's between the sockets and the engine: passing requests to it and its replies back, what a client's words mean, the status numbers and the JSON, the default depth, timeouts, quotas and peers that read slowly.
 - That the windows' lengths are 10, 100 and 1,000.
