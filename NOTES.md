@@ -1,5 +1,8 @@
 # Notes
 
+## Open question
+Should a clear during a pause zero the weights when carrying is off? The request for `carry off` says that a clear zeroes them, and doesn't mention a pause, but rule 6 says that the feed can't change them during one. Rule 6 is kept: that clear leaves the weights, and the two counts that describe them. So after `resume`, the day goes on from the old weights until a clear or a `reset`. To have them zeroed, rule 6 needs an exception.
+
 ## Rules that must always hold
 1. The best bid is always below the best ask. An event that would cross the book is rejected, and leaves it untouched.
 2. Each window's imbalance is the sum of the contributions of the events inside that window.
@@ -9,11 +12,12 @@
 6. While training is paused, the feed doesn't change my weights.
 7. A move that's larger than my limit never changes the weights.
 8. After a clear, nothing of the earlier orders or their flow affects the book, the windows or what's learned next, except through the weights.
-9. A restart finds a clear either wholly done or not done, and keeps every clear and limit that was acknowledged.
+9. A restart finds a clear either wholly done or not done, and keeps every clear, limit and carry setting that was acknowledged.
 10. Each prediction is counted exactly once, as scored, dropped or waiting.
 11. A prediction is scored at the value that it had when it was made, never with weights that have seen its answer.
 12. An ended day's score never changes while it's kept, whatever the feed, a client or a restart does.
 13. Scores survive a restart as the weights do, with the waiting predictions.
+14. With carrying on, a clear keeps the weights and both counts, so everything is learned and scored as if there were no such setting.
 
 ## Other rules
 - The feed's format is this program's own, and a window counts accepted events, so the results don't depend on how fast the feed is replayed.
@@ -25,9 +29,11 @@
 - A side's first order contributes as an improvement of its price, and the loss of its last as a worsening.
 - A duplicate is recognized by its number alone. Its acknowledgment doesn't say whether the first copy was accepted or rejected.
 - A clear isn't a move, and takes no place in a window. The predictions that were waiting are never trained on. Canceling the orders one by one instead counts as trading.
+- With carrying off, a clear while training is on also zeroes the weights, `moves_learned` and `moves_skipped`, even if it ends no day. It goes by the setting and the pause in force when it's handled, and a duplicate or a gap does nothing.
+- Carrying is on in new data, and in data from before the setting. Only `carry off` and `carry on` change it, and they change nothing else, so the weights stay until the next clear. Sending one twice is harmless.
 - During a pause, the book, the windows and the prediction stay current. Moves that happen then count as neither learned nor skipped.
 - A second `pause` or `resume` changes nothing. Neither forgets the predictions since the last move, so a pause in which the mid price doesn't move has no effect on what's learned.
-- A reset zeroes the weights, `moves_learned` and `moves_skipped`. It keeps the book, the windows, the sequence number, the limit and a pause. It drops the waiting predictions, and changes nothing else in any score.
+- A reset zeroes the weights, `moves_learned` and `moves_skipped`. It keeps the book, the windows, the sequence number, the limit, the carry setting and a pause. It drops the waiting predictions, and changes nothing else in any score.
 - If a side of the book empties, the predictions since the last move aren't trained on. That counts as neither a learned move nor a skipped one.
 - A prediction's tally goes by whether training is on when its move happens, and not when it was made. A move over the limit drops the waiting predictions even during a pause, when `moves_skipped` doesn't count it.
 - A clear ends the day only if a prediction was made in it, even one that was dropped. The predictions that were waiting in data from before the scores are trained on, but are in no score, so they don't make a clear end day 1.
