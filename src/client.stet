@@ -50,6 +50,8 @@ fn parse(line: [u8]) -> Call? {
     ["resume"] => :execute(:resume)
     ["reset"] => :execute(:reset)
     ["limit", ticks] => :execute(:limit(try MoveLimit.of(try ticks.parse_digits(10))))
+    ["carry", "on"] => :execute(:carry(true))
+    ["carry", "off"] => :execute(:carry(false))
     else => none
   }
 }

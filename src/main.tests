@@ -15,7 +15,7 @@ fn ask(connection: Str, request: Str) -> Text {
 fn untrained(is_training: Bool) -> Text {
   `{"type":"model","sequence":0,"is_training":`
     + "{is_training}"
-    + `,"move_limit":50,"moves_learned":0,"moves_skipped":0,`
+    + `,"carries_weights":true,"move_limit":50,"moves_learned":0,"moves_skipped":0,`
     + `"weights":{"bias":0,"windows":[0,0,0]}}`
 }
 
@@ -40,8 +40,8 @@ test "a second pause or resume changes nothing" {
 
 test "requests that are sent together are answered in order" {
   with_server(() => {
-    replies = ask("client", "pause\r\nresume\nmodel").lines().map(line => line.contains("true"))
-    expect replies == [false, true, true]
+    replies = ask("client", "pause\r\nresume\nmodel")
+    expect replies == [false, true, true].map(untrained).join("\n")
   })
 }
 
@@ -69,6 +69,23 @@ test "a limit is a number from 1 to 4,294,967,295, and any other form leaves it 
     }
 
     expect ask("client", "model") == largest
+  })
+}
+
+test "carrying is on until a client turns it off, and any other form of the request is refused" {
+  off = untrained(true).replace(`"carries_weights":true`, `"carries_weights":false`)
+  with_server(() => {
+    expect ask("client", "model") == untrained(true)
+    for _ in 0..2 { expect ask("client", "carry off") == off }
+    for _ in 0..2 { expect ask("client", "carry on") == untrained(true) }
+
+    before = ask("client", each("carry on", "carry off"))
+    for rest in ["", " 0", " 1", " off now", " on off", " OFF", " false", "off"] {
+      reply = write_bytes("stranger{rest}", "carry{rest}\n", 1s)
+      expect reply.bytes() == "\{\"error\":\"bad_request\"}\n" and reply.is_closed()
+    }
+
+    expect ask("client", "model") == before
   })
 }
 

@@ -43,6 +43,7 @@ pub type Model {
   pub readonly moves_skipped: Int = 0,
   pub readonly is_training: Bool = true,
   pub readonly move_limit: MoveLimit = 50,
+  pub readonly carries_weights: Bool = true,  // from one day to the next
   pending: Pending = Pending {},
 }
 
@@ -51,7 +52,7 @@ pub Model is Bytes
 pub fn Model.new() -> Model {
   claim result.is_training and result.moves_learned == 0 and result.pending.count == 0
   claim result.weights.bias == 0.0 and every weight in result.weights.windows { weight == 0.0 }
-  claim result.move_limit == 50 and result.moves_skipped == 0
+  claim result.move_limit == 50 and result.moves_skipped == 0 and result.carries_weights
 
   Model {}
 }
@@ -69,6 +70,7 @@ pub fn Model.is_within_limit(self, half_ticks: Int) -> Bool {
 // an answer.
 pub fn Model.observe(edit self, features: Vector, half_ticks: Int?) {
   claim @is_training == old @is_training and @move_limit == old @move_limit
+  claim @carries_weights == old @carries_weights
   claim if not @is_training { identical(@weights, old @weights) }
 
   // During training, it learns from each move that's within the limit, and skips each larger one.
@@ -107,29 +109,48 @@ pub fn Model.drop_pending(edit self) {
 
 pub fn Model.set_training(edit self, is_training: Bool) {
   claim @is_training == is_training and @move_limit == old @move_limit and @knows_same_as(old self)
+  claim @carries_weights == old @carries_weights
 
   @is_training = is_training
 }
 
 pub fn Model.set_move_limit(edit self, move_limit: MoveLimit) {
   claim @move_limit == move_limit and @is_training == old @is_training and @knows_same_as(old self)
+  claim @carries_weights == old @carries_weights
 
   @move_limit = move_limit
 }
 
-// Forgets all that it has learned. It keeps its limit, and a paused model stays paused.
+pub fn Model.set_carrying(edit self, carries_weights: Bool) {
+  claim identical(self, Model { ..old self, carries_weights })
+
+  @carries_weights = carries_weights
+}
+
+// Forgets all that it has learned. It keeps its settings, so a paused model stays paused.
 pub fn Model.reset(edit self) {
   claim @is_training == old @is_training and @move_limit == old @move_limit
+  claim @carries_weights == old @carries_weights
   claim @knows_same_as(Model.new())
 
-  self = Model { ..Model.new(), is_training: @is_training, move_limit: @move_limit }
+  self = Model {
+    ..Model.new(),
+    is_training: @is_training,
+    move_limit: @move_limit,
+    carries_weights: @carries_weights,
+  }
 }
 
 // ## The terms of the claims
 
 // They have the same weights, counts of moves and pending predictions.
 pub spec fn Model.knows_same_as(self, other: Model) -> Bool {
-  identical(self, Model { ..other, is_training: @is_training, move_limit: @move_limit })
+  identical(self, Model {
+    ..other,
+    is_training: @is_training,
+    move_limit: @move_limit,
+    carries_weights: @carries_weights,
+  })
 }
 
 pub spec fn has_learned_just_if(is_lesson: Bool, before: Model, after: Model) -> Bool {

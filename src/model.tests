@@ -39,8 +39,8 @@ test "predictions are dropped when the mid price vanishes, or moves during a pau
   expect model.weights == only_first(0.0) * 0.01
 }
 
-test "a reset forgets everything but the pause and the limit" {
-  var model = Model { move_limit: 7 }, fresh = Model { move_limit: 7 }
+test "a reset forgets everything but the pause, the limit and the carry setting" {
+  var model = Model { move_limit: 7, carries_weights: each(true, false) }, fresh = copy model
   model.observe(only_first(1.0), 2)
   model.observe(only_first(1.0), 16)
   model.observe(only_first(1.0), 0)

@@ -105,8 +105,8 @@ test "a reset and a pause survive a restart" {
     restart(each(Stop.all))
     _ = replay(events, 200, 400)
     expect ask("model\n").ends_with(
-      `"is_training":false,"move_limit":50,"moves_learned":0,"moves_skipped":0,`
-        + `"weights":{"bias":0,"windows":[0,0,0]}}`
+      `"is_training":false,"carries_weights":true,"move_limit":50,`
+        + `"moves_learned":0,"moves_skipped":0,"weights":{"bias":0,"windows":[0,0,0]}}`
         + "\n"
     )
   })
@@ -184,8 +184,8 @@ test "a clear that's out of sequence does nothing, and one during a pause surviv
     expect replies[0] == `{"type":"book","sequence":10,"bids":[],"asks":[]}`
     expect replies[1].count(`"events":0,"imbalance":0`) == 3
     expect replies[6].ends_with(
-      `"is_training":false,"move_limit":50,"moves_learned":1,"moves_skipped":0,`
-        + `"weights":{"bias":0.01,"windows":[0,0,0]}}`
+      `"is_training":false,"carries_weights":true,"move_limit":50,`
+        + `"moves_learned":1,"moves_skipped":0,"weights":{"bias":0.01,"windows":[0,0,0]}}`
     )
   })
 }
@@ -262,12 +262,13 @@ test "a feed can find out where to resume while the disk is full, since that sav
   })
 }
 
-test "a pause, a reset or a limit that can't be saved isn't reported as done" {
+test "a pause, a reset, a limit or a carry setting that can't be saved isn't reported as done" {
   events = random_events(4, 100)
   with_server(() => {
     _ = replay(events, 0, 100)
     set_disk_fault(:full)
-    expect ask(each("pause\n", "reset\n", "limit 7\n")) == `{"error":"unavailable"}` + "\n"
+    request = each("pause\n", "reset\n", "limit 7\n", "carry off\n")
+    expect ask(request) == `{"error":"unavailable"}` + "\n"
     expect reports() == expected_reports(events)
     expect not reports().contains(`"moves_learned":0`)
   })

@@ -299,7 +299,8 @@ test "a freak move during a pause is neither learned nor skipped" {
     peer("late", client_port, 1000, [send("model\n")]),
   ])
   expect heard[2].lines()[0].contains(
-    `"sequence":4,"is_training":false,"move_limit":50,"moves_learned":0,"moves_skipped":0,`
+    `"sequence":4,"is_training":false,"carries_weights":true,"move_limit":50,`
+      + `"moves_learned":0,"moves_skipped":0,`
   )
 }
 

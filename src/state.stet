@@ -63,7 +63,7 @@ pub fn run_engine(folder: Path, serve: concurrent fn() fails error.Error) {
 
 // ## Commands
 
-pub type Command = feed(Message) | pause | resume | reset | limit(MoveLimit)
+pub type Command = feed(Message) | pause | resume | reset | limit(MoveLimit) | carry(Bool)
 pub Command is Bytes
 
 // A restart replays the very commands that were logged.
@@ -204,6 +204,15 @@ pub fn State.execute(edit self, command: Command) -> Answer fails OutOfSequence 
     @model.move_limit == old @model.move_limit
   }
 
+  // Only `carry` changes whether the weights are carried, and it changes nothing else.
+  claim if command is :carry(is_on) {
+    @model.carries_weights == is_on
+      and @model.is_training == old @model.is_training
+      and @model.knows_same_as(old @model)
+  } else {
+    @model.carries_weights == old @model.carries_weights
+  }
+
   match command {
     :feed(message) => return :handled(message.sequence, @handle(message))
     :pause => @model.set_training(false)
@@ -213,6 +222,7 @@ pub fn State.execute(edit self, command: Command) -> Answer fails OutOfSequence 
       @scoreboard.drop_waiting()
     }
     :limit(ticks) => @model.set_move_limit(ticks)
+    :carry(is_on) => @model.set_carrying(is_on)
   }
 
   :report(Box.of(@look_up(:model)))
@@ -359,6 +369,7 @@ pub data WindowReport { length: Int, events: Size, imbalance: Int }
 pub data ModelReport {
   sequence: u64,
   is_training: Bool,
+  carries_weights: Bool,
   move_limit: MoveLimit,
   moves_learned: Int,
   moves_skipped: Int,
@@ -418,6 +429,7 @@ pub fn State.look_up(self, query: Query) -> Report {
     result is :model(report)
       and report.sequence == @sequence
       and report.is_training == @model.is_training
+      and report.carries_weights == @model.carries_weights
       and report.move_limit == @model.move_limit
       and report.moves_learned == @model.moves_learned
       and report.moves_skipped == @model.moves_skipped
@@ -459,6 +471,7 @@ pub fn State.look_up(self, query: Query) -> Report {
     :model => :model(ModelReport {
       sequence,
       is_training: @model.is_training,
+      carries_weights: @model.carries_weights,
       move_limit: @model.move_limit,
       moves_learned: @model.moves_learned,
       moves_skipped: @model.moves_skipped,

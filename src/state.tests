@@ -68,6 +68,7 @@ data PlainServer {
   trainer: PlainModel = PlainModel {},
   is_paused: Bool = false,
   limit: Int = 50,
+  carries: Bool = true,
   scores: PlainScores = PlainScores {},
 }
 
@@ -81,6 +82,7 @@ fn PlainServer.execute(edit self, command: Command) -> Rejection? {
       @scores.drop()
     }
     :limit(ticks) => @limit = ticks
+    :carry(is_on) => @carries = is_on
   }
 
   none
@@ -150,6 +152,7 @@ fn expect_same_reports(state: State, plain: PlainServer) {
 
   :model(learned) = state.look_up(:model) else panic("wrong report")
   expect learned.is_training == not plain.is_paused
+  expect learned.carries_weights == plain.carries
   expect learned.move_limit == plain.limit
   expect learned.moves_learned == plain.trainer.moves
   expect learned.moves_skipped == plain.trainer.skips
@@ -261,11 +264,13 @@ fn random_controls(edit rng: random.Rng) -> List<Command> {
     16 => [:reset]
     17 => [:limit(u32(1 + rng.below(2)))]  // Ordinary moves are on both sides of these.
     18 | 19 => [:limit(u32(1 + rng.below(100)))]
+    20 | 21 => [:carry(false)]
+    22 => [:carry(true)]
     else => []
   }
 }
 
-test "every report agrees with a plain server, whenever clients pause, resume, reset or set limits" (
+test "every report agrees with a plain server, whenever clients pause, reset or change settings" (
   seed: u64,
 ) {
   var state = State.new(), plain = PlainServer {}, rng = random.new(seed)

@@ -33,6 +33,22 @@ const saved_before_scores = """
   6ab7ec0305fbbb00fb4a00ec0305fbbb00186400ec0305fbbb0019e803000a0a323138343231333439362031200a
   """
 
+// The build before the carry setting wrote this at a clean stop. It had been sent a bid of 5 at
+// 100, an ask of 5 at 200, a bid of 1 at 90, a bid of 5 at 120, and a clear.
+const saved_before_carry = """
+  0a0a0a0a0a0a0a0a0a0a0a0a0a0a0a0a0a0a0a0a0a0a0a0a0a0a0a0a0a0a0a0a0a0a0a0a0a0a0a0a0a0a0a0a0a0a3333
+  3035343733393237202332203438310a0a313530333531353131372030205385ac4b2bd3d1d61ddd7df3600586fbbb1e
+  fd4027417c5e749683e61832008282c47df3e29a9999999999b93ff10300000000000000000000000000000000000000
+  000000000001018380c149dc45e48282c47df3e20000000000000000f103000000000000000000000000000000000000
+  0000000000008282c47df3e20000000000000000f1030000000000000000000000000000000000000000000000000084
+  bd30ba420ba572e80283ac0f5d88d29d8634072248c056235eafb123b70000e2000000000000000000e2000000000000
+  000000008634072248c056235eafb123b70000e2000000000000000000e2000000000000000000a102ba42bf8583ac0f
+  5d88d29d8634072248c056235eafb123b70100e2000000000000694002e2000000000000694000008634072248c05623
+  5eafb123b70000e2000000000000000000e20000000000000000000585502a123184498ab745e40000e2000000000000
+  0000e2000000000000000000a3034e6dc5b56ab740fb4a00401864004019e803000a0a32313834323133343936203120
+  0a
+  """
+
 fn put_in_data_folder(hex: Str) {
   contents = codec.from_hex(hex.replace("\n", "")) else panic("that isn't hex")
   main_host().edit_disk((edit disk) => {
@@ -56,7 +72,8 @@ test "data from before the move limit opens as it was, with a limit of 50 and no
     )
     expect ask("imbalances").count(`"events":4,"imbalance":11`) == 3
     expect ask("model").ends_with(
-      `"is_training":false,"move_limit":50,"moves_learned":1,"moves_skipped":0,`
+      `"is_training":false,"carries_weights":true,"move_limit":50,`
+        + `"moves_learned":1,"moves_skipped":0,`
         + `"weights":{"bias":0.005,"windows":[`
         + ["0.0016666666666666666"; 3].join(",")
         + "]}}"
@@ -106,5 +123,22 @@ test "data from before the scores opens on day 1, and its waiting prediction is 
       send_fourth(:clear)
       expect ask("score") == opened.replace(`"sequence":3`, `"sequence":4`)
     }
+  })
+}
+
+// The figures are the ones that the earlier build gave.
+test "data from before the carry setting opens with it on, and with its weights and scores" {
+  scenarios.run(main.main, autostart: false, () => {
+    put_in_data_folder(saved_before_carry)
+    start(["--feed-port", "7001", "--client-port", "8090"])
+    expect ask("model")
+      == `{"type":"model","sequence":5,"is_training":true,"carries_weights":true,"move_limit":50,`
+        + `"moves_learned":1,"moves_skipped":0,"weights":{"bias":0.1,"windows":[0,0,0]}}`
+    expect ask("score 1")
+      == `{"type":"score","sequence":5,"first_day":1,"last_day":1,"ended_at":5,`
+        + `"training":{"moves":1,"predictions":2,"hits":0,"misses":0,`
+        + `"hit_rate":null,"mean_squared_error":100,"r_squared":0},`
+        + `"paused":{"moves":0,"predictions":0,"hits":0,"misses":0,`
+        + `"hit_rate":null,"mean_squared_error":null,"r_squared":null},"dropped":0,"waiting":0}`
   })
 }
