@@ -100,11 +100,18 @@ pub fn Model.observe(edit self, features: Vector, half_ticks: Int?) {
   @moves_learned += 1
 }
 
-// The predictions since the last move will never get an answer.
-pub fn Model.drop_pending(edit self) {
-  claim identical(self, Model { ..old self, pending: Pending {} })
+// The predictions since the last move will never get an answer. The weights go too unless they're
+// carried, or training is paused, when nothing in the feed may change them.
+pub fn Model.end_day(edit self) {
+  claim @is_training == old @is_training and @move_limit == old @move_limit
+  claim @carries_weights == old @carries_weights
+  claim if @is_training and not @carries_weights {
+    @knows_same_as(Model.new())
+  } else {
+    identical(self, Model { ..old self, pending: Pending {} })
+  }
 
-  @pending = Pending {}
+  if @is_training and not @carries_weights { @reset() } else { @pending = Pending {} }
 }
 
 pub fn Model.set_training(edit self, is_training: Bool) {

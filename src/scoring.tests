@@ -9,6 +9,7 @@ import ./main
 import ./plain_market { add }
 import ./plain_scores { expect_same_score, expect_same_tally }
 import ./score { ScoreReport, TallyReport }
+import ./state { ModelReport, Report }
 
 with scenarios
 
@@ -284,5 +285,89 @@ test "today and the last 1,000 ended days are kept" {
     expect ask_score("score 2 1001").ended_at == 5005
     expect ask_score("score 2 1001").paused
       == TallyReport { ..after_opening, moves: 1000, predictions: 2000 }
+  })
+}
+
+// ## Carrying the weights
+
+fn ask_model() -> ModelReport {
+  :model(report) = json.decode<Report>(ask("model")) else panic("wrong report")
+  report
+}
+
+fn is_untrained() -> Bool {
+  ask("model")
+    .ends_with(`"moves_learned":0,"moves_skipped":0,"weights":{"bias":0,"windows":[0,0,0]}}`)
+}
+
+test "with carrying on, a day starts from the weights of the day before" {
+  with_server(() => {
+    send(1, opening())
+    if each(false, true) { _ = ask("carry off\ncarry on") }
+    send(5, [Event.clear] + opening())
+    expect (bias() - 0.199).abs() < 1e-12 and ask_model().moves_learned == 2
+    expect_same_tally(ask_score("score 2").training, TallyReport {
+      ..after_opening,
+      hits: 2,
+      hit_rate: 1.0,
+      mean_squared_error: 98.01,
+      r_squared: 0.0199,
+    })
+  })
+}
+
+test "with carrying off, the weights stay until a clear, and the next day starts from zero" {
+  with_server(() => {
+    send(1, opening())
+    _ = ask("carry off")
+    expect bias() == 0.1
+
+    send(5, [:clear])
+    expect is_untrained()
+    expect ask_score("score 1").ended_at == 5 and ask_score("score 1").training == after_opening
+
+    send(6, opening())
+    expect bias() == 0.1 and ask_model().moves_learned == 1
+    expect ask_score("score 2").training == after_opening
+  })
+}
+
+test "only a clear that's in sequence zeroes the weights and the counts, and it keeps the settings" {
+  with_server(() => {
+    _ = ask("limit 20\ncarry off")
+    send(1, opening() + [add(5, :bid, 180, 5)])
+    expect statuses(5, [:clear]) == [6] and statuses(7, [:clear]) == [7]
+    expect bias() == 0.1 and ask_model() is ModelReport { moves_learned: 1, moves_skipped: 1, .. }
+
+    send(6, [:clear])
+    expect is_untrained()
+    expect ask_model() is ModelReport { move_limit: 20, carries_weights: false, .. }
+  })
+}
+
+test "with carrying off, a clear that ends no day zeroes the weights too" {
+  with_server(() => {
+    send(1, opening() + [Event.clear])
+    _ = ask("carry off")
+    send(6, [:clear])
+    expect is_untrained() and ask_score() is ScoreReport { first_day: 2, last_day: 2, .. }
+  })
+}
+
+test "a clear during a pause keeps the weights and the counts, even with carrying off" {
+  with_server(() => {
+    _ = ask("limit 20\ncarry off")
+    send(1, opening() + [add(5, :bid, 180, 5)])
+    _ = ask("pause")
+    before = ask_model()
+    send(6, [:clear])
+    expect ask_model() == ModelReport { ..before, sequence: 6 } and bias() == 0.1
+    expect ask_score("score 1").ended_at == 6
+
+    _ = ask("resume")
+    expect bias() == 0.1
+
+    send(7, [:clear])
+    expect is_untrained()
   })
 }

@@ -117,14 +117,22 @@ pub fn State.execute(edit self, command: Command) -> Answer fails OutOfSequence 
       }
   }
 
-  // **A clear** is always accepted. It leaves no order, no flow and no waiting prediction, and it
-  // isn't a move.
+  // **A clear** is always accepted. It leaves no order, no flow and no waiting prediction.
   claim if succeeds and command is :feed(Message { event: :clear, .. }) {
     result is :handled(_, none)
       and @book.orders.is_empty()
       and (every i in 0..@windows.size { flow.is_emptied(old @windows[i], @windows[i]) })
       and @model.awaits_nothing()
-      and model.has_learned_just_if(false, old @model, @model)
+  }
+
+  // **From zero.** With carrying off, a clear during training leaves what a new model knows. Any
+  // other clear keeps the weights and both counts.
+  spec is_clear = command is :feed(Message { event: :clear, .. }) and is_due(command, old @sequence)
+  spec starts_from_zero = is_clear and old @model.is_training and not old @model.carries_weights
+  claim if starts_from_zero {
+    @model.knows_same_as(Model.new())
+  } else if is_clear {
+    model.has_learned_just_if(false, old @model, @model)
       and model.has_skipped_just_if(false, old @model, @model)
   }
 
@@ -136,7 +144,7 @@ pub fn State.execute(edit self, command: Command) -> Answer fails OutOfSequence 
 
   // **Training.** Each move of the mid price is learned once if it's within the limit, and is
   // otherwise counted as skipped. No other event is either.
-  claim if command is :feed(_) {
+  claim if command is :feed(_) and not starts_from_zero {
     moved = half_ticks_moved(old @book.top(), @book.top())
     limit = 2 * Int(old @model.move_limit)
     model.has_learned_just_if(@model.is_training and 0 < moved <= limit, old @model, @model)
@@ -162,7 +170,6 @@ pub fn State.execute(edit self, command: Command) -> Answer fails OutOfSequence 
 
   // A prediction waits, or is scored or dropped with the others. Otherwise only a reset or a clear
   // changes a score, and only a clear ends a day.
-  spec is_clear = command is :feed(Message { event: :clear, .. }) and is_due(command, old @sequence)
   claim if prediction is some(value) {
     @scoreboard.today == old @scoreboard.today
       and score.has_recorded(
@@ -284,7 +291,7 @@ fn State.handle(edit self, message: Message) -> Rejection? fails OutOfSequence {
   @book.apply(message.event) catch rejection { return rejection }
   if message.event is :clear {
     for edit window in @windows { window.clear() }
-    @model.drop_pending()
+    @model.end_day()
     @scoreboard.end_day(@sequence)
     return none
   }

@@ -95,6 +95,7 @@ fn PlainServer.handle(edit self, event: Event) -> Rejection? {
   if event is :clear {
     @history.clear()
     @trainer.samples.clear()
+    if not @carries and not @is_paused { @trainer = PlainModel {} }
     @scores.clear(@sequence)
     return none
   }
@@ -305,6 +306,24 @@ test "after a clear, the next day goes as on a new server with the same weights"
   for event in random_events(rng.next(), 200) {
     expect used.reports() == fresh.reports()
     expect used.accepts(event) == fresh.accepts(event)
+  }
+}
+
+test "with carrying off, each day is learned and scored as on a new server" (seed: u64) {
+  var used = State.new(), rng = random.new(seed)
+  _ = used.execute(:carry(false))
+  for _ in 0..3 {
+    var fresh = State { ..State.new(), sequence: used.sequence }
+    _ = fresh.execute(:carry(false))
+    for event in with_stubs(random_events(rng.next(), 100), edit rng) {
+      expect used.accepts(event) == fresh.accepts(event)
+      expect used.reports() == fresh.reports()
+    }
+
+    first_day = fresh.score(none) else panic("there's no score for today")
+    today = used.scoreboard.today
+    expect used.score(none) == ScoreReport { ..first_day, first_day: today, last_day: today }
+    expect used.accepts(:clear)
   }
 }
 
