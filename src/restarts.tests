@@ -12,7 +12,7 @@ import ./feed
 import ./main
 import ./plain_market { add, random_events }
 import ./score { Days }
-import ./state { Query, State }
+import ./state { Command, Query, State }
 
 with scenarios
 
@@ -51,11 +51,15 @@ fn reports() -> Text {
   ask("book 100\nimbalances\nprediction\nscore\nscore 1\nscore 2\nmodel\n")
 }
 
-fn expected_reports(events: [Event]) -> Text {
+fn feed_commands(events: [Event]) -> List<Command> {
+  List.filled_by(events.size, i => Command.feed(Message { sequence: u64(i + 1), event: events[i] }))
+}
+
+fn expected_reports(events: [Event]) -> Text { reports_after(feed_commands(events)) }
+
+fn reports_after(commands: [Command]) -> Text {
   var state = State.new()
-  for i, event in events {
-    _ = state.execute(:feed(Message { sequence: u64(i + 1), event }))
-  }
+  for command in commands { _ = state.execute(command) }
 
   queries: List<Query> = [
     :book(100),
@@ -213,6 +217,31 @@ test "whatever fails, a clear is wholly done or not done, and is kept if it was 
   })
 }
 
+test "whatever fails, an acknowledged carry setting is kept, and no clear is found half done" {
+  events = random_events(7, 40) + [Event.clear]
+  messages = feed_commands(events)
+  with_server(() => {
+    _ = replay(events, 0, 40)
+    expect not reports().contains(`"moves_learned":0`)
+
+    // Each step waits for the one before it to be acknowledged.
+    acknowledged = simulate(() => {
+      if not ask("carry off\n").contains(`"carries_weights":false`) { return 0 }
+      restart(:sigterm)
+      if replay(events, 40, 41) != [Ack { status: accepted, last_saved: 41 }] { return 1 }
+      if ask("carry on\n").contains(`"carries_weights":true`) { 3 } else { 2 }
+    })
+
+    // The step that wasn't acknowledged may have been saved too.
+    restart(:power_loss)
+    steps: List<Command> = [:carry(false), messages[40], :carry(true)]
+    found = reports()
+    expect [acknowledged, acknowledged + 1].any(done => {
+      found == reports_after(messages[..40] + steps.first_items(done))
+    })
+  })
+}
+
 // This runs many times, with a crash, a power loss, a full disk or a failed sync at each write.
 test "whatever fails, acknowledged events are kept, and none is half applied or applied twice" {
   events = random_events(3, 100)
@@ -305,5 +334,25 @@ test "when several feeds send the same events while a client reads, each is hand
     expect acks.size == 120 and handled.sorted() == List.filled_by(40, i => i + 1)
     expect expected_reports(events[..json.parse(seen).at("sequence").int()]).ends_with(seen)
     expect reports() == expected_reports(events)
+  })
+}
+
+test "a clear that races a change of the carry setting goes by the one that's handled first" {
+  events = random_events(7, 40) + [Event.clear]
+  with_server(() => {
+    _ = replay(events, 0, 40)
+    (_, reply) = simulate(only: [], () => {
+      tasks.all(
+        () => tasks.map_index(2, i => replay(events, 40, 41, "feed {i}")),
+        () => ask("carry off\n"),
+      )
+    })
+
+    var commands = feed_commands(events)
+    commands.insert(json.parse(reply).at("sequence").int(), :carry(false))
+    expect reports() == reports_after(commands)
+
+    restart(:kill)
+    expect reports() == reports_after(commands)
   })
 }

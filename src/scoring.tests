@@ -371,3 +371,20 @@ test "a clear during a pause keeps the weights and the counts, even with carryin
     expect is_untrained()
   })
 }
+
+test "the carry setting survives a reset and a restart, and a replayed clear goes by its own" {
+  stop = each(Stop.all)
+  day = opening() + [Event.clear]
+  with_server(() => {
+    _ = ask("carry off\nreset")
+    restart(stop)
+    expect not ask_model().carries_weights
+
+    send(1, day)
+    _ = ask("carry on")
+    send(6, day)
+    restart(stop)
+    expect bias() == 0.1
+      and ask_model() is ModelReport { carries_weights: true, moves_learned: 1, .. }
+  })
+}

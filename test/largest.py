@@ -1,6 +1,6 @@
 #!/usr/bin/env python3
 """Fills the built server's book, checks it after a kill and after a clean stop, and clears it.
-Then it pools as many days' scores as are kept.
+Then it pools as many days' scores as are kept, and clears another full book with carrying off.
 
 The frames are packed here from README.md's table, with none of the program's own code.
 The test runner sets PROGRAM and PORT.
@@ -147,6 +147,22 @@ try:
         pooled,
         b'{"error":"no_such_day"}',
     ]
+
+    assert b'"carries_weights":false' in exchange(CLIENT_PORT, b"carry off\n")
+    at = last + 10 + 4 * MAX_ENDED_DAYS
+    frames = [add(at + i, i, i % 2, price_of(i), MAX_U32) for i in range(MAX_ORDERS)]
+    assert {status for status, _ in feed(frames)} == {ACCEPTED}
+    model = json.loads(exchange(CLIENT_PORT, b"model\n"))
+    assert model["moves_learned"] > MAX_ORDERS and model["weights"]["bias"] != 0
+    at += MAX_ORDERS
+    assert feed([struct.pack(">BQ", 5, at)]) == [(ACCEPTED, at)]
+
+    server.kill()
+    server.wait()
+    server = start()
+    zero = {"bias": 0, "windows": [0, 0, 0]}
+    zeroed = dict(model, sequence=at, moves_learned=0, moves_skipped=0, weights=zero)
+    assert json.loads(exchange(CLIENT_PORT, b"model\n")) == zeroed
 
     for path in ["data"] + [f"data/{name}" for name in os.listdir("data")]:
         assert os.stat(path).st_mode & 0o077 == 0, f"other users can read {path}"
