@@ -7,7 +7,7 @@ A server to run beside a replayed market feed. It keeps a limit order book, meas
     stet build
     tmp/main --feed-port 7001 --client-port 7002 --data data
 
-It prints `ready` once it's listening, on this machine only, and there's no sign-in. Stop it with Ctrl-C or SIGTERM, and do that before you switch to a new build, which won't replay a log that another build left in a crash. This build opens data from before the scores on day 1 with nothing counted, and data from before the move limit with a limit of 50 and no moves skipped too. An earlier build can't open it again afterward, so keep a copy if you may go back.
+It prints `ready` once it's listening, on this machine only, and there's no sign-in. Stop it with Ctrl-C or SIGTERM, and do that before you switch to a new build, which won't replay a log that another build left in a crash. This build opens an earlier build's data with carrying on, data from before the scores on day 1 with nothing counted, and data from before the move limit with a limit of 50 and no moves skipped too. An earlier build can't open it again afterward, so keep a copy if you may go back.
 
 This sends three orders, and asks for the prediction:
 
@@ -50,7 +50,7 @@ Each message gets an acknowledgment, in order: a status (1 byte), and the number
 | 9 | Malformed. The number is 0, and the connection closes |
 
 ### One day after another
-A recorded day ends with orders still resting, so send a clear before the next one. In sequence it's always accepted, even on an empty book or during a pause. It frees every id, and nothing of the day before is carried over but the weights. The two counts, the limit and a pause stay as they are. It also ends the day's [score](#scores).
+A recorded day ends with orders still resting, so send a clear before the next one. In sequence it's always accepted, even on an empty book or during a pause. It frees every id, and nothing of the day before is carried over but the weights. The two counts stay too, unless you [turn carrying off](#starting-each-day-from-zero), which zeroes them and the weights. The limit and a pause stay as they are. It also ends the day's [score](#scores).
 
 ```python
 import socket, struct
@@ -84,10 +84,11 @@ A request is a line of text, and its reply is a line of JSON with its `type` and
 | `book`, `book N` | `bids` and `asks`: the best 10 or N (up to 10,000) levels, each a `price` and a `quantity` |
 | `imbalances` | `windows`: each one's `length`, the `events` now in it, and its `imbalance` |
 | `prediction` | `mid`, the expected `next_change` in ticks, and the `features`. They're null unless the book has both sides |
-| `model` | `is_training`, `move_limit`, `moves_learned`, `moves_skipped` and the `weights` |
+| `model` | `is_training`, `carries_weights`, `move_limit`, `moves_learned`, `moves_skipped` and the `weights` |
 | `score`, `score A`, `score A B` | The [score](#scores) of today, of day A, or of days A to B together |
 | `pause`, `resume`, `reset` | The same as `model`, once the change is on disk |
 | `limit N` | The same. It sets `move_limit` to N ticks, from 1 to 4,294,967,295 |
+| `carry off`, `carry on` | The same. They set `carries_weights`, which says whether the weights [outlast a clear](#starting-each-day-from-zero) |
 
 Any other line gets `{"error":"bad_request"}`, and the connection closes. After `{"error":"unavailable"}`, a change may or may not have been saved.
 
@@ -154,17 +155,35 @@ print(ask(f"score {first} {first + 2}")["training"])  # {'moves': 27, 'predictio
 print(ask(f"score {first + 3}")["paused"])  # {'moves': 9, 'predictions': 9, 'hits': 9, …
 ```
 
+### Starting each day from zero
+To see whether the earlier days help, replay the same days after `carry off`, and compare the scores. Each clear then zeroes the weights, `moves_learned` and `moves_skipped`, as a reset does, even an opening clear that ends no day. Carrying is on until you turn it off. The two requests change only the setting, so the weights stay until the next clear, which goes by the setting in force when it's handled. A reset and a restart keep the setting.
+
+**A clear during a pause keeps the weights and both counts, even with carrying off,** since the feed never changes the weights during a pause. To start from zero then, send `reset`.
+
+This carries on from the example above.
+
+```python
+ask("resume")
+for setting in ["on", "off"]:
+    ask(f"carry {setting}")
+    ask("reset")
+    first = ask("score")["first_day"]
+    for price in [100, 110, 120]:
+        replay(rising_day(price))
+    print(setting, ask(f"score {first} {first + 2}")["training"]["mean_squared_error"])
+```
+
 ## What's proved
 These hold of every command that the engine runs or replays, and every query that it answers.
 
 - **The book.** Every resting bid is below every resting ask. An event is rejected exactly when it would cross the book or has one of the other faults above. The reason that it's given is true, and the book, the windows, the model and the scores are untouched. An accepted event other than a clear changes just the order that it names, as it says.
 - **The windows.** Each one's imbalance is the sum of the contributions inside it. Each accepted event other than a clear enters every window, and pushes out only the oldest. A contribution is the paper's formula on the real best bid and ask, with an empty side as no quantity at the worst price.
 - **Order.** Only the message with the next number is handled. Any other changes nothing, and is rightly called a duplicate or a gap, with the last number that was handled.
-- **Training.** A message can change the weights only if training is on and it moves the mid price by no more than the limit, and each such move adds one to `moves_learned`. Each larger move during training adds one to `moves_skipped` instead, and drops the predictions that were waiting. Nothing else in the feed changes either count, or the limit. The step that the weights take is only tested.
-- **A clear.** In sequence it's never rejected. It leaves no order in the book, no event in a window and no prediction waiting, and it keeps the weights, both counts, the limit and a pause.
+- **Training.** The feed never changes the weights during a pause. A message other than a clear can change the weights only if training is on and it moves the mid price by no more than the limit, and each such move adds one to `moves_learned`. Each larger move during training adds one to `moves_skipped` instead, and drops the predictions that were waiting. Nothing else in the feed but a clear changes either count, and nothing in it changes the limit or the carry setting. The step that the weights take is only tested.
+- **A clear.** In sequence it's never rejected. It leaves no order in the book, no event in a window and no prediction waiting, and it keeps the limit, the carry setting and a pause. If carrying is off and training is on, it zeroes the weights and both counts. Otherwise it keeps them.
 - **Scoring.** Each prediction is counted exactly once, on its own day, as scored, dropped or waiting. It goes into the score at the value that a client would have been given just before its event. Which of the three it is, its tally, whether it's a hit or a miss, and when a day ends are all as "Scores" says. A reset drops the waiting predictions, and no other command of a client's changes a score. What's stored of an ended day never changes while it's kept. Adding up the squared errors is only tested.
-- **Clients' commands.** `pause`, `resume`, `limit` and `reset` leave the book, the windows and the sequence number alone. `pause` always turns training off, `resume` turns it on, `limit` sets the limit, and none of them changes anything else. `reset` zeroes the weights and both counts, and keeps the limit and a pause.
-- **Clients' reads.** The levels are the book's best, in order, with the totals of their orders, none skipped, and never crossed. The imbalances, the weights, the counts and the limit are the current ones. While the book has both sides, paused or not, `mid` is halfway between them and `next_change` is the weights times the features shown. Working out the features is only tested. A score is refused just when one of its days hasn't begun or is no longer kept. Otherwise it has the right days and `ended_at`, and each count is the sum of those days' counts. Working out `hit_rate`, `mean_squared_error` and `r_squared` is only tested.
+- **Clients' commands.** `pause`, `resume`, `limit`, `carry` and `reset` leave the book, the windows and the sequence number alone. `pause` always turns training off, `resume` turns it on, `limit` sets the limit, `carry` sets the carry setting, and none of them changes anything else. `reset` zeroes the weights and both counts, and keeps the limit, the carry setting and a pause.
+- **Clients' reads.** The levels are the book's best, in order, with the totals of their orders, none skipped, and never crossed. The imbalances, the weights, the counts, the limit and the carry setting are the current ones. While the book has both sides, paused or not, `mid` is halfway between them and `next_change` is the weights times the features shown. Working out the features is only tested. A score is refused just when one of its days hasn't begun or is no longer kept. Otherwise it has the right days and `ended_at`, and each count is the sum of those days' counts. Working out `hit_rate`, `mean_squared_error` and `r_squared` is only tested.
 
 These are proved of the formats.
 
@@ -177,7 +196,7 @@ No query can crash the engine. Nor can a command, except in the code that adds t
 Saved data is checked each time it's loaded: its checksums, that the book isn't crossed and repeats no id, that each window is within its length and adds up, that the right number of days is kept, and that the scores count no more predictions than there were messages. If it fails, the server exits with code 4. But after a crash, a log that has lost its end passes these checks, and the server starts without those events. So stop the server before you copy its data.
 
 ## What's only tested
-- Restarts, after simulated kills, power cuts and disk faults, and a real kill with a full book. That includes keeping clears, limits and scores. So are the refusal of damaged data, and opening an earlier build's.
-- The features, the weights and a score's three figures, against a plain version of the server, through pauses, resets, new limits, stub quotes and clears. So is that the mean squared error is never negative, and that an ended day's figures keep every digit.
+- Restarts, after simulated kills, power cuts and disk faults, and a real kill with a full book. That includes keeping clears, limits, the carry setting and scores. So are the refusal of damaged data, and opening an earlier build's.
+- The features, the weights and a score's three figures, against a plain version of the server, through pauses, resets, new limits, carrying on and off, stub quotes and clears. So is that with carrying off a day is learned and scored as on a new server, that the mean squared error is never negative, and that an ended day's figures keep every digit.
 - All that's between the sockets and the engine: passing requests to it and its replies back, what a client's words mean, the status numbers and the JSON, the default depth, timeouts, quotas and peers that read slowly.
 - That the windows' lengths are 10, 100 and 1,000.
