@@ -174,26 +174,29 @@ for setting in ["on", "off"]:
 ```
 
 ## What's proved
-These hold of every command that the engine runs or replays, and every query that it answers.
+These rules are proved of the code that handles each message and request. Two things around that code are only tested: carrying requests and replies over the network, and bringing everything back after a restart. The proofs also assume that memory doesn't run out. If it does, the server can crash.
 
-- **The book.** Every resting bid is below every resting ask. An event is rejected exactly when it would cross the book or has one of the other faults above. The reason that it's given is true, and the book, the windows, the model and the scores are untouched. An accepted event other than a clear changes just the order that it names, as it says.
-- **The windows.** Each one's imbalance is the sum of the contributions inside it. Each accepted event other than a clear enters every window, and pushes out only the oldest. A contribution is the paper's formula on the real best bid and ask, with an empty side as no quantity at the worst price.
-- **Order.** Only the message with the next number is handled. Any other changes nothing, and is rightly called a duplicate or a gap, with the last number that was handled.
-- **Training.** The feed never changes the weights during a pause. A message other than a clear can change the weights only if training is on and it moves the mid price by no more than the limit, and each such move adds one to `moves_learned`. Each larger move during training adds one to `moves_skipped` instead, and drops the predictions that were waiting. Nothing else in the feed but a clear changes either count, and nothing in it changes the limit or the carry setting. The step that the weights take is only tested.
-- **A clear.** In sequence it's never rejected. It leaves no order in the book, no event in a window and no prediction waiting, and it keeps the limit, the carry setting and a pause. If carrying is off and training is on, it zeroes the weights and both counts. Otherwise it keeps them.
-- **Scoring.** Each prediction is counted exactly once, on its own day, as scored, dropped or waiting. It goes into the score at the value that a client would have been given just before its event. Which of the three it is, its tally, whether it's a hit or a miss, and when a day ends are all as "Scores" says. A reset drops the waiting predictions, and no other command of a client's changes a score. What's stored of an ended day never changes while it's kept. Adding up the squared errors is only tested.
-- **Clients' commands.** `pause`, `resume`, `limit`, `carry` and `reset` leave the book, the windows and the sequence number alone. `pause` always turns training off, `resume` turns it on, `limit` sets the limit, `carry` sets the carry setting, and none of them changes anything else. `reset` zeroes the weights and both counts, and keeps the limit, the carry setting and a pause.
-- **Clients' reads.** The levels are the book's best, in order, with the totals of their orders, none skipped, and never crossed. The imbalances, the weights, the counts, the limit and the carry setting are the current ones. While the book has both sides, paused or not, `mid` is halfway between them and `next_change` is the weights times the features shown. Working out the features is only tested. A score is refused just when one of its days hasn't begun or is no longer kept. Otherwise it has the right days and `ended_at`, and each count is the sum of those days' counts. Working out `hit_rate`, `mean_squared_error` and `r_squared` is only tested.
+- **The book.** Every bid is below every ask. An event is rejected exactly when one of statuses 1 to 5 applies, and the reason that it's given is true. It then changes nothing but the sequence number. An accepted add, modify, cancel or trade does what it says to its own order, and touches no other.
+- **The windows.** Each imbalance is the sum of the contributions in its window. Each accepted event other than a clear enters every window, and a full window loses only its oldest. A contribution follows the paper's formula, with an empty side counted as no quantity at the worst price.
+- **Sequence numbers.** Only the message with the next number is handled. Any other changes nothing, and is rightly called a duplicate or a gap, with the last number that was handled.
+- **Training.** The feed never changes the weights during a pause, and never changes a setting: the pause, the limit or carrying. While training is on, a move within the limit adds one to `moves_learned`. A larger move adds one to `moves_skipped`, leaves the weights alone and drops the waiting predictions. Apart from a clear, no other message changes the weights or either count.
+- **A clear.** In sequence it's never rejected. It leaves no order in the book, no event in a window and no prediction waiting. If carrying is off and training is on, it zeroes the weights and both counts. Otherwise it keeps them.
+- **Scoring.** Each prediction is counted exactly once, on its own day, as scored, dropped or waiting. It's the prediction that a client would have been given just before its event. The counts and the ends of days follow the rules under [Scores](#scores). What's stored of an ended day never changes while it's kept.
+- **Clients' commands.** `pause`, `resume`, `limit` and `carry` each set their own setting, and change nothing else. `reset` zeroes the weights and both counts, drops the waiting predictions, and changes nothing else.
+- **Clients' reads.** `book` shows the best levels in order, with the right totals and none skipped. `imbalances` and `model` show the current values. While the book has both sides, paused or not, `mid` is halfway between them and `next_change` is the weights times the features shown.
+- **Reading a score.** It's refused exactly when one of its days hasn't begun or is no longer kept. Otherwise it has the right days and `ended_at`, and each count is the sum of those days' counts.
 
-These are proved of the formats.
+The model's arithmetic is only tested: the features, how far each weight moves in training, and a score's `hit_rate`, `mean_squared_error` and `r_squared`.
 
-- **The feed.** Decoding an encoded message gives back the same message, and the decoder accepts exactly the layouts above. The messages that are taken from a connection's input are just the whole ones at its front, in order, and the rest is kept. A client's request likewise takes just its own line. No input makes either reader crash.
-- **Saving.** The book's orders, the windows, every bit of the model, of a day's two tallies and dropped count and of the waiting predictions, and each logged command load as they were saved. That's proved of each part. The snapshot that holds them together, with the sequence number and the list of days, is only tested.
+These are proved too.
 
-No query can crash the engine. Nor can a command, except in the code that adds to a window or trains the model, or by overflowing a 64-bit count. That code is tested with the largest values. All the proofs assume that memory doesn't run out.
+- **The feed's format.** Decoding an encoded message gives back the same message, and exactly the layouts above are accepted. Splitting a connection's bytes into messages loses, invents and reorders none.
+- **A client's lines.** A request uses up just its own line. What its words mean is only tested.
+- **Saving.** Each of these reads back exactly as it was written: the book's orders, the windows, the weights with their counts and settings, one day's score, the waiting predictions, and a logged message or command. Saving them all together, with the sequence number and the list of days, is only tested.
+- **Crashes.** No input can crash the code that decodes a message or a request, or that works out a report. Nor can it crash the code that applies a change, apart from adding to a window and training the model, which are tested with the largest values. This assumes that no 64-bit count overflows.
 
 ## What's checked at run time
-Saved data is checked each time it's loaded: its checksums, that the book isn't crossed and repeats no id, that each window is within its length and adds up, that the right number of days is kept, and that the scores count no more predictions than there were messages. If it fails, the server exits with code 4. But after a crash, a log that has lost its end passes these checks, and the server starts without those events. So stop the server before you copy its data.
+Saved data is checked each time it's loaded: its checksums, that the book isn't crossed and repeats no id, that each window is within its length and adds up, that the right number of days is kept, and that the scores count no more predictions than there were messages. If it fails, the server exits with code 4. But after a crash, a log that has lost its end passes these checks, and the server starts without the events and the clients' commands that were in that part. So stop the server before you copy its data.
 
 ## What's only tested
 - Restarts, after simulated kills, power cuts and disk faults, and a real kill with a full book. That includes keeping clears, limits, the carry setting and scores. So are the refusal of damaged data, and opening an earlier build's.
