@@ -25,3 +25,23 @@ Each is as README.md or NOTES.md describes it, and each was tried. "The opening"
 - A million orders in rising, falling and random order, moved to two levels and canceled, and then 200,000 days. Ten million events took about 35 s and 200 MB.
 - A disk that fills in mid-batch and then has room. Data files cut short, removed, replaced in use and reached through a link. A second server on the same data. The previous build's data, after a stop and after a kill.
 - Odd spaces, numbers and line lengths in requests, HTTP sent to the client port, and README.md's four examples.
+
+## 2027-01-07, second review, at 9a83e4a
+No new bug was found. The code is the same as in the review above, so its crash and its six gaps are still open.
+
+### More gaps, for the owner to decide
+Each was seen. None gave a wrong answer, or lost an acknowledged event that was still on disk.
+1. **Data that has been emptied opens as new.** After the opening and a clean stop, with both of the folder's files cut to 0 bytes, the server printed a warning and `ready`, and served zero weights from event 0. A mistyped `--data` does the same. With `DATA_THERE=1` the emptied folder is refused with exit code 2, but README.md doesn't mention that setting. Should it, or should new data have to be asked for?
+2. **When memory is short, the book can't be emptied.** NOTES.md says that a clear then gets status 8. With a saved book of a million orders and `STET_MEMORY=32M`, the server started, and then refused a clear, a cancel and `pause`, and did so again after a restart. With more memory the clear was accepted. Should a clear be let through, since it frees the memory?
+3. **Clients that stop reading can hold up the feed.** With a book of 20,000 levels, 200 clients each sent `book 10000` 100 times and read nothing. The server grew to about 300 MB. With `STET_MEMORY=256M`, the feed got status 8 until their connections timed out a minute later. At 512M it wasn't refused. Should unread replies have a limit in total?
+4. **A feed that sends and closes without reading loses the rest of its day.** Of 50,000 adds that were sent in one write, 7,521 were applied, in 3 runs of 3. The sender saw no error, and the server logged nothing. README.md says to keep reading the acknowledgments, but only warns that the server stops reading. Should it warn of this too?
+
+### Tried, with no fault
+- 420 runs with a kill or an I/O error aimed at one write, sync, truncation or read, while starting, recovering, serving and stopping. Each restart had everything that was acknowledged, and no event or command half done.
+- Two feeds racing 250,000 events while a client read, with syncs that failed once in a while or for good, reported a full disk, or took 1 or 35 s. No event was applied twice, and after a kill and a resend every day's score matched an undisturbed run's. A `reset` also waited out a sync of 70 s.
+- A flipped bit and a cut at every byte of small data, after a stop and after a kill. Each gave the same state or exit code 4, apart from a crashed log's end, which is the earlier review's gap 3. A missing data file is refused too, though an empty one is made in its place.
+- Real builds from before the move limit, the scores and the carry setting: opening their data, refusing their crashed logs, and their refusal of newer data, which they leave as it was.
+- SIGTERM, two Ctrl-Cs and a kill while a million orders load, SIGHUP, and a suspension of 70 s in mid-feed.
+- Ids chosen to collide in a hash table, 3 million events that slide or hollow out a large book, and churn at exactly a million orders. All ran at about 300,000 events a second.
+- 200 clients polling `book 10000`, which slowed the feed about twelvefold. Clients that vanish with requests queued, whose places were free within 10 s. More connections than the limit on open files allows.
+- One port given twice, each protocol sent to the other's port, odd `--data` paths, a data folder that holds other files, and one server's data inside another's.
