@@ -1,62 +1,17 @@
 #!/usr/bin/env python3
 """Fills the built server's book, checks it after a kill and after a clean stop, and clears it.
 Then it pools as many days' scores as are kept, and clears another full book with carrying off.
-
-The frames are packed here from README.md's table, with none of the program's own code.
-The test runner sets PROGRAM and PORT.
 """
 import json
 import os
-import socket
 import struct
 import subprocess
-import threading
 import time
 
-MAX_ORDERS = 1_000_000
-MAX_DEPTH = 10_000
+from harness import ACCEPTED, BOOK_FULL, MALFORMED, WOULD_CROSS, MAX_DEPTH, MAX_ORDERS, MAX_U32
+from harness import CLIENT_PORT, COMMAND, add, exchange, feed, reports, start
+
 MAX_ENDED_DAYS = 1000
-MAX_U32 = 2**32 - 1
-ACCEPTED, WOULD_CROSS, BOOK_FULL, MALFORMED = 0, 1, 5, 9
-
-FEED_PORT = int(os.environ["PORT"])
-CLIENT_PORT = FEED_PORT + 1
-COMMAND = [os.environ["PROGRAM"], "--feed-port", str(FEED_PORT), "--client-port", str(CLIENT_PORT)]
-
-
-def start():
-    began = time.monotonic()
-    server = subprocess.Popen(COMMAND, stdout=subprocess.PIPE)
-    assert server.stdout.readline() == b"ready\n", "the server didn't start"
-    print(f"started in {time.monotonic() - began:.1f} s")
-    return server
-
-
-def exchange(port, request):
-    """Sends everything while it reads, and returns all that arrives before the server closes."""
-    with socket.create_connection(("127.0.0.1", port), timeout=120) as connection:
-
-        def send():
-            connection.sendall(request)
-            connection.shutdown(socket.SHUT_WR)
-
-        sender = threading.Thread(target=send)
-        sender.start()
-        reply = connection.makefile("rb").read()
-        sender.join()
-        return reply
-
-
-def feed(frames):
-    return list(struct.iter_unpack(">BQ", exchange(FEED_PORT, b"".join(frames))))
-
-
-def add(sequence, order, side, price, quantity):
-    return struct.pack(">BQQBII", 1, sequence, order, side, price, quantity)
-
-
-def reports():
-    return exchange(CLIENT_PORT, b"book %d\nimbalances\nprediction\nmodel\nscore 1\n" % MAX_DEPTH)
 
 
 def price_of(order):
