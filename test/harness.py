@@ -4,7 +4,9 @@ The frames are packed from README.md's table, with none of the program's own cod
 The test runner sets PROGRAM and PORT.
 """
 import atexit
+import json
 import os
+import shutil
 import socket
 import struct
 import subprocess
@@ -14,7 +16,7 @@ import time
 MAX_ORDERS = 1_000_000
 MAX_DEPTH = 10_000
 MAX_U32 = 2**32 - 1
-ACCEPTED, WOULD_CROSS, BOOK_FULL, MALFORMED = 0, 1, 5, 9
+ACCEPTED, WOULD_CROSS, BOOK_FULL, GAP, UNAVAILABLE, MALFORMED = 0, 1, 5, 7, 8, 9
 
 FEED_PORT = int(os.environ["PORT"])
 CLIENT_PORT = FEED_PORT + 1
@@ -30,6 +32,11 @@ def start(memory=None, stderr=None):
     assert server.stdout.readline() == b"ready\n", "the server didn't start"
     print(f"started in {time.monotonic() - began:.1f} s")
     return server
+
+
+def start_on_new_data(memory=None, stderr=None):
+    shutil.rmtree("data", ignore_errors=True)
+    return start(memory, stderr)
 
 
 def kill(server):
@@ -64,6 +71,23 @@ def feed(frames):
 
 def add(sequence, order, side, price, quantity):
     return struct.pack(">BQQBII", 1, sequence, order, side, price, quantity)
+
+
+def large_book(size=MAX_ORDERS):
+    """Its orders share 500 levels on each side."""
+    return [
+        add(i, i, i % 2, 10_001 + i % 1000 if i % 2 else 10_000 - i % 1000, 5)
+        for i in range(1, size + 1)
+    ]
+
+
+def wide_book():
+    """Each order has a level of its own."""
+    return [add(i, i, i % 2, MAX_U32 - 3 * i if i % 2 else i, 5) for i in range(1, MAX_ORDERS + 1)]
+
+
+def ask(request):
+    return json.loads(exchange(CLIENT_PORT, request.encode() + b"\n"))
 
 
 def reports():
