@@ -18,6 +18,9 @@ Should a clear during a pause zero the weights when carrying is off? The request
 12. An ended day's score never changes while it's kept, whatever the feed, a client or a restart does.
 13. Scores survive a restart as the weights do, with the waiting predictions.
 14. With carrying on, a clear keeps the weights and both counts, so everything is learned and scored as if there were no such setting.
+15. However the server ends, the same build restarts with everything that it acknowledged, and nothing half applied.
+16. Data that an earlier build saved at a clean stop opens with the same book, weights, settings and scores.
+17. At any memory limit from 32M up, a large book never kills the server.
 
 ## Other rules
 - The feed's format is this program's own, and a window counts accepted events, so the results don't depend on how fast the feed is replayed.

@@ -9,6 +9,8 @@ A server to run beside a replayed market feed. It keeps a limit order book, meas
 
 It prints `ready` once it's listening, on this machine only, and there's no sign-in. Stop it with Ctrl-C or SIGTERM, and do that before you switch to a new build, which won't replay a log that another build left in a crash. This build opens an earlier build's data with carrying on, data from before the scores on day 1 with nothing counted, and data from before the move limit with a limit of 50 and no moves skipped too. An earlier build can't open it again afterward, so keep a copy if you may go back.
 
+A million orders need 128 MB of memory, whatever their prices. The server's limit is `STET_MEMORY`, as in `STET_MEMORY=128M`, or else the container's or the machine's. With less, down to 32M, it keeps running, and a message that it has no room for gets status 8. It loads a saved book even if that's over `STET_MEMORY`, so a container needs room for the whole of it.
+
 This sends three orders, and asks for the prediction:
 
 ```python
@@ -46,7 +48,7 @@ Each message gets an acknowledgment, in order: a status (1 byte), and the number
 | 1 to 5 | Rejected: 1 it would cross the book, 2 there's no such order, 3 the id is in use, 4 the trade is larger than the order, 5 the book has a million orders. Its sequence number is used up, and nothing else changes |
 | 6 | A duplicate: that number was handled before, so it's ignored |
 | 7 | A gap: an earlier number is missing, so it's ignored |
-| 8 | Unavailable, as when the disk is full. It may or may not be saved, so send it again. The number is 0 |
+| 8 | Unavailable, as when the disk is full or memory is short. It may or may not be saved, so send it again. The number is 0 |
 | 9 | Malformed. The number is 0, and the connection closes |
 
 ### One day after another
@@ -174,7 +176,7 @@ for setting in ["on", "off"]:
 ```
 
 ## What's proved
-These rules are proved of the code that handles each message and request. Two things around that code are only tested: carrying requests and replies over the network, and bringing everything back after a restart. The proofs also assume that memory doesn't run out. If it does, the server can crash.
+These rules are proved of the code that handles each message and request. Two things around that code are only tested: carrying requests and replies over the network, and bringing everything back after a restart. The proofs also assume that memory doesn't run out, so what happens when it's short is only tested.
 
 - **The book.** Every bid is below every ask. An event is rejected exactly when one of statuses 1 to 5 applies, and the reason that it's given is true. It then changes nothing but the sequence number. An accepted add, modify, cancel or trade does what it says to its own order, and touches no other.
 - **The windows.** Each imbalance is the sum of the contributions in its window. Each accepted event other than a clear enters every window, and a full window loses only its oldest. A contribution follows the paper's formula, with an empty side counted as no quantity at the worst price.
@@ -192,7 +194,7 @@ These are proved too.
 
 - **The feed's format.** Decoding an encoded message gives back the same message, and exactly the layouts above are accepted. Splitting a connection's bytes into messages loses, invents and reorders none.
 - **A client's lines.** A request uses up just its own line. What its words mean is only tested.
-- **Saving.** Each of these reads back exactly as it was written: the book's orders, the windows, the weights with their counts and settings, one day's score, the waiting predictions, and a logged message or command. Saving them all together, with the sequence number and the list of days, is only tested.
+- **Saving.** Each of these reads back exactly as it was written: the book's orders, the windows, the weights with their counts and settings, one day's score, the waiting predictions, and a logged message or command. The orders are saved in parts, and however they're divided, loading each part in turn adds just its orders. Dividing them, and saving everything together with the sequence number and the list of days, are only tested.
 - **Crashes.** No input can crash the code that decodes a message or a request, or that works out a report. Nor can it crash the code that applies a change, apart from adding to a window and training the model, which are tested with the largest values. This assumes that no 64-bit count overflows.
 
 ## What's checked at run time
@@ -200,6 +202,7 @@ Saved data is checked each time it's loaded: its checksums, that the book isn't 
 
 ## What's only tested
 - Restarts, after simulated kills, power cuts and disk faults, and a real kill with a full book. That includes keeping clears, limits, the carry setting and scores. So are the refusal of damaged data, and opening an earlier build's.
+- That a million orders fit in 128 MB, and don't kill the server at any limit from 32M up. test/memory.py tries a few limits, and slow/any_memory.py draws many.
 - The features, the weights and a score's three figures, against a plain version of the server, through pauses, resets, new limits, carrying on and off, stub quotes and clears. So is that with carrying off a day is learned and scored as on a new server, that the mean squared error is never negative, and that an ended day's figures keep every digit.
 - All that's between the sockets and the engine: passing requests to it and its replies back, what a client's words mean, the status numbers and the JSON, the default depth, timeouts, quotas and peers that read slowly.
 - That the windows' lengths are 10, 100 and 1,000.

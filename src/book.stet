@@ -68,6 +68,34 @@ pub proof fn books_read_back(book: Book) {
     and loaded.orders == book.orders
 }
 
+// Returns the orders from position `from` up to `to`, so that a book can be saved in parts.
+pub fn Book.saved_orders(self, from: Size, to: Size) -> List<(OrderId, Order)> {
+  require from <= to <= @orders.size
+  claim result == @listed()[from..to]
+
+  List.filled_by(to - from, i => (@orders.key_at(from + i), @orders.value_at(from + i)))
+}
+
+// Adds the next part of a saved book. Returns false if any of its orders is rejected.
+pub fn Book.restore(edit self, orders: [(OrderId, Order)]) -> Bool {
+  claim never panics except [sorted.SortedMap.count_one_more]
+
+  // However a book was cut into parts, each part in turn is loaded, all of it.
+  claim if result { @listed() == old @listed() + orders }
+  claim every saved: Book {
+    if (old @listed() + orders).is_prefix_of(saved.listed()) { result }
+  }
+
+  spec before = @listed()
+  for done, (id, order) in orders {
+    invariant @listed() == before + orders[..done]
+
+    @apply(:add(id, order)) catch _ { return false }
+  }
+
+  true
+}
+
 pub fn Book.new() -> Book {
   Book { orders: Map(), bids: SortedMap.new(), asks: SortedMap.new() }
 }
@@ -328,6 +356,10 @@ spec fn order_after(event: Event, id: OrderId, before: Order?) -> Order? {
     :clear => none
     else => before
   }
+}
+
+pub spec fn Book.listed(self) -> [(OrderId, Order)] {
+  @orders.entry_list().map(entry => (entry.key, entry.value))
 }
 
 spec fn lists(saved: [(OrderId, Order)], orders: Orders) -> Bool {

@@ -58,27 +58,79 @@ data UncheckedWindow is Bytes { length: Int, contributions: List<Int>, imbalance
 data UncheckedScoreboard is Bytes { today: u64, waiting: UncheckedWaiting }
 data UncheckedWaiting is Bytes { count: u64, rises: u64 }
 
+// The same, in rows. Each order has a row of its own, so no one row of them looks wrong.
+type UncheckedRows { state: UncheckedState }
+type UncheckedRow = rest(UncheckedState) | orders(List<(OrderId, Order)>)
+UncheckedRow is Bytes
+
+UncheckedRows is state_machine.InRows {
+  Row = UncheckedRow
+
+  fn each_row(self, save: fn(take UncheckedRow)) {
+    save(:rest(UncheckedState { ..@state, book: [] }))
+    for order in @state.book { save(:orders([order])) }
+  }
+
+  fn restore(edit self, _row: UncheckedRow) {}
+}
+
 shared port Forger = state_machine.Machine<UncheckedState, Command, (), (), OutOfSequence, ()>
+shared port RowForger = state_machine.Machine<UncheckedRows, Command, (), (), OutOfSequence, ()>
+
+// Earlier builds saved it whole.
+type Layout = whole | in_rows
 
 // Saves it with the real engine, so that the checksums are right.
-fn save_unchecked(saved: UncheckedState) {
+fn save_unchecked(saved: UncheckedState, layout: Layout, is_killed: Bool) {
   main_host().run_function(() => {
-    with Forger = state_machine.new() {
-      state_machine.run(
-        Forger,
-        "data",
-        () => copy saved,
-        execute: (edit _, _) => {},
-        look_up: (_, _) => {},
-        serve: () => {},
-      ) catch e {
-        panic("it wasn't saved: {e}")
+    with Forger = state_machine.new(), RowForger = state_machine.new() {
+      match layout {
+        :whole => save_with(Forger, saved, is_killed)
+        :in_rows => save_with(RowForger, UncheckedRows { state: saved }, is_killed)
       }
     }
   })
 }
 
-type Flaw = crossed_book | wrong_sum | overfull_window | lost_day | extra_predictions | extra_rises
+fn save_with<S: state_machine.Saved + Copy>(
+  forger: port state_machine.Machine<S, Command, (), (), OutOfSequence, ()>,
+  saved: S,
+  is_killed: Bool,
+) {
+  state_machine.run(
+    forger,
+    "forged",
+    () => copy saved,
+    execute: (edit _, _) => {},
+    look_up: (_, _) => {},
+    serve: () => {
+      state_machine.execute(forger, :pause) catch OutOfSequence(_) {}
+      if is_killed { copy_forged_data() }
+    },
+  ) catch e {
+    panic("it wasn't saved: {e}")
+  }
+
+  if not is_killed { copy_forged_data() }
+}
+
+// A copy that's made while the engine runs is what a kill would leave.
+fn copy_forged_data() {
+  main_host().edit_disk((edit disk) => {
+    for name in ["state_machine.0", "state_machine.1"] {
+      disk.files["data/{name}"] = disk.files["forged/{name}"]
+    }
+  })
+}
+
+type Flaw =
+  | crossed_book
+  | repeated_id
+  | wrong_sum
+  | overfull_window
+  | lost_day
+  | extra_predictions
+  | extra_rises
 
 test "a snapshot that has good checksums and breaks a rule stops the server with code 4" {
   bid = Order { side: :bid, price: 99, quantity: 5 }
@@ -94,11 +146,13 @@ test "a snapshot that has good checksums and breaks a rule stops the server with
   saved.windows[2].length = 1000
 
   flaw = each<Flaw?>(
-    none, :crossed_book, :wrong_sum, :overfull_window, :lost_day, :extra_predictions, :extra_rises,
+    none, :crossed_book, :repeated_id, :wrong_sum, :overfull_window, :lost_day, :extra_predictions,
+    :extra_rises,
   )
   match flaw {
     none => {}
     some(:crossed_book) => saved.book[1].1.price = bid.price
+    some(:repeated_id) => saved.book[1].0 = 1
     some(:wrong_sum) => saved.windows[2].imbalance = 2
     some(:overfull_window) => saved.windows[0].contributions.grow_to(11, 0)
     some(:lost_day) => saved.scoreboard.today = 2
@@ -107,9 +161,14 @@ test "a snapshot that has good checksums and breaks a rule stops the server with
   }
 
   scenarios.run(main.main, autostart: false, () => {
-    save_unchecked(saved)
+    is_killed = each(false, true)
+    save_unchecked(saved, each(Layout.all), is_killed)
     if flaw is not none {
+      damaged = saved_files()
       expect try_to_start() == 4
+
+      // A start after a kill copies the log before it can check the orders. The damage stays.
+      if is_killed { expect try_to_start() == 4 } else { expect saved_files() == damaged }
       return
     }
 

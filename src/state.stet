@@ -6,13 +6,14 @@ import json { Json }
 import sorted
 import server/state_machine
 import ./book { Book, Level, Top }
-import ./event { Message, Rejection }
+import ./event { Message, Order, OrderId, Rejection }
 import ./flow { Window }
 import ./model { Model, MoveLimit, Vector }
 import ./score { Days, ScoreReport, Scoreboard }
+import ./snapshot { Stored }
 
 pub shared port Engine =
-  state_machine.Machine<State, Command, Query, Answer, OutOfSequence, BoxedReport>
+  state_machine.Machine<Stored, Command, Query, Answer, OutOfSequence, BoxedReport>
 
 pub type Call = state_machine.Call<Command, Query>
 pub type Reply = state_machine.Reply<Answer, OutOfSequence, BoxedReport>
@@ -22,7 +23,7 @@ pub type BoxedReport = Box<Report>
 
 pub type State {
   sequence: u64 = 0,  // The number of the last message that was accepted or rejected.
-  book: Book,
+  pub readonly book: Book,
   windows: [Window; 3],
   model: Model,
   scoreboard: Scoreboard = Scoreboard.new(),  // Data from before the scores has none.
@@ -48,17 +49,41 @@ pub fn State.new() -> State {
   }
 }
 
+pub fn State.without_orders(self) -> State {
+  claim result.book.orders.is_empty() and identical(self, State { ..result, book: @book })
+
+  State {
+    sequence: @sequence,
+    book: Book.new(),
+    windows: @windows,
+    model: @model,
+    scoreboard: @scoreboard,
+  }
+}
+
+pub fn State.restore_orders(edit self, orders: [(OrderId, Order)]) -> Bool { @book.restore(orders) }
+
 // Loads what's saved in `folder`, and runs the Engine for as long as `serve` runs.
 pub fn run_engine(folder: Path, serve: concurrent fn() fails error.Error) {
   state_machine.run(
     Engine,
     folder,
-    State.new,
-    execute: State.execute,
-    look_up: (state, query) => Box.of(state.look_up(query)),
-    serve: serve,
-    precheck: State.precheck,
+    Stored.new,
+    execute: (edit stored, command) => stored.state.execute(command),
+    look_up: (stored, query) => Box.of(
+      if stored.is_damaged { Report.damaged } else { stored.state.look_up(query) }
+    ),
+    serve: () => {
+      refuse_damaged_data()
+      serve()
+    },
+    precheck: (stored, command) => stored.state.precheck(command),
   )
+}
+
+fn refuse_damaged_data() {
+  if state_machine.look_up(Engine, :model).value is not :damaged { return }
+  fail error.failed("the data is damaged: its orders don't make a book", :damaged, :app)
 }
 
 // ## Commands
@@ -366,6 +391,7 @@ pub type Report =
   | model(ModelReport)
   | score(ScoreReport)
   | no_such_day
+  | damaged  // The server then doesn't start, so no client sees this.
 
 pub Report is Json { tag = :member("type") }
 

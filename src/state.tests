@@ -327,6 +327,27 @@ test "with carrying off, each day is learned and scored as on a new server" (see
   }
 }
 
+fn saved_and_loaded(state: State) -> State {
+  var saved = Stored.new(), loaded = Stored.new()
+  saved.state = state
+  saved.each_row(row => {
+    loaded.restore(bytes.try_decode<snapshot.SavedRow>(bytes.encode(row)) else panic("a bad row"))
+  })
+
+  expect not loaded.is_damaged
+  loaded.state
+}
+
+test "a book of any size is saved in small rows, and comes back with its orders in their order" {
+  var saved = Stored.new()
+  for i in 0..each(0, 1, 999, 1000, 1001, 2000, 2500) {
+    expect saved.state.accepts(add(u64(i), :bid, u32(i % 7), 1))
+  }
+
+  saved.each_row(row => { expect bytes.encode(row).size < 32_000 })
+  expect saved_and_loaded(saved.state).book.stand_in() == saved.state.book.stand_in()
+}
+
 test "a state that's saved and loaded after each command goes on just as the original does" (
   seed: u64,
 ) {
@@ -334,7 +355,7 @@ test "a state that's saved and loaded after each command goes on just as the ori
   for i, event in each_market(200, edit rng) {
     for command in random_controls(edit rng) + [:feed(Message { sequence: u64(i + 1), event })] {
       expect loaded.execute(command) == original.execute(command)
-      loaded = bytes.try_decode<State>(bytes.encode(loaded)) else panic("the state didn't load")
+      loaded = saved_and_loaded(loaded)
       expect loaded.reports() == original.reports()
     }
   }
@@ -353,9 +374,7 @@ test "an ended day's score keeps every bit, whatever follows it, and through sav
       _ = state.execute(command)
     }
 
-    if rng.below(20) == 0 {
-      state = bytes.try_decode<State>(bytes.encode(state)) else panic("the state didn't load")
-    }
+    if rng.below(20) == 0 { state = saved_and_loaded(state) }
 
     for day in ended {
       expect state.score(Days { first: day.first_day, last: day.last_day })
