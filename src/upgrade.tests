@@ -49,6 +49,24 @@ const saved_before_carry = """
   0a
   """
 
+// The last build that saved its state whole wrote this at a clean stop. It had been sent
+// `limit 20`, the five messages above, `carry off`, the first four again, and an ask of 3 at 210.
+const saved_before_rows = """
+  0a0a0a0a0a0a0a0a0a0a0a0a0a0a0a0a0a0a0a0a0a0a0a0a0a0a0a0a0a0a0a0a0a0a0a0a0a0a0a0a0a0a0a0a0a0a3134
+  3337393235383631202332203538340a0a343031383936393233362030205385ac4b2bd3d1d61ddd7df365620183e449
+  6e4eaac4c0ca99186405620283e4496e4eaac4c060d018c805620383e4496e4eaac4c0ca99185a01620483e4496e4eaa
+  c4c0ca99187805620583e4496e4eaac4c060d018d203fb4a87fbbb1efd4027413d537c5e749683e614008282c47df3e2
+  46b6f3fdd478c93ff1030000000000000000000000000000000000000000000000000002018380c149dc45e48282c47d
+  f3e246b6f3fdd478c93ff1032e244da938fbbbb03f2e244da938fbbbb03f2e244da938fbbbb03f8282c47df3e2000000
+  000000f03ff103555555555555d53f555555555555d53f555555555555d53f0184bd30ba420ba572e80283ac0f5d88d2
+  9d8634072248c056235eafb123b70100e2000000000000694002e2713dfb4ad7a380684002008634072248c056235eaf
+  b123b70000e2000000000000000000e2000000000000000000a102ba42bf8583ac0f5d88d29d8634072248c056235eaf
+  b123b70100e2000000000000694002e2000000000000694000008634072248c056235eafb123b70000e2000000000000
+  000000e20000000000000000000585502a123184498ab745e40001e20000000000000000e246b6f3fdd478c93f01a303
+  4e6dc5b56ab7ec0505fbbb000500fb4a05ec0505fbbb000500186405ec0505fbbb00050019e803050a0a323138343231
+  333439362031200a
+  """
+
 fn put_in_data_folder(hex: Str) {
   contents = codec.from_hex(hex.replace("\n", "")) else panic("that isn't hex")
   main_host().edit_disk((edit disk) => {
@@ -140,5 +158,36 @@ test "data from before the carry setting opens with it on, and with its weights 
         + `"hit_rate":null,"mean_squared_error":100,"r_squared":0},`
         + `"paused":{"moves":0,"predictions":0,"hits":0,"misses":0,`
         + `"hit_rate":null,"mean_squared_error":null,"r_squared":null},"dropped":0,"waiting":0}`
+  })
+}
+
+// The figures are the ones that the earlier build gave.
+test "data that was saved whole opens as it was, and so do the rows that it's then saved in" {
+  scenarios.run(main.main, autostart: false, () => {
+    put_in_data_folder(saved_before_rows)
+    for _ in 0..2 {
+      start(["--feed-port", "7001", "--client-port", "8090"])
+      connect_to("client", 8090)
+      expect ask("book 10000").ends_with(
+        `"sequence":10,"bids":[{"price":120,"quantity":5},{"price":100,"quantity":5},`
+          + `{"price":90,"quantity":1}],`
+          + `"asks":[{"price":200,"quantity":5},{"price":210,"quantity":3}]}`
+      )
+      expect ask("imbalances").count(`"events":5,"imbalance":5`) == 3
+      expect ask("prediction").contains(`"mid":160,"next_change":0.199,`)
+      expect ask("model").ends_with(
+        `"is_training":true,"carries_weights":false,"move_limit":20,`
+          + `"moves_learned":2,"moves_skipped":0,"weights":{"bias":0.199,"windows":[0,0,0]}}`
+      )
+      expect ask("score").contains(
+        `"last_day":2,"ended_at":null,"training":{"moves":1,"predictions":2,"hits":2,"misses":0,`
+          + `"hit_rate":1,"mean_squared_error":98.01,"r_squared":0.019899999999999918}`
+      )
+      expect ask("score").ends_with(`"dropped":0,"waiting":1}`)
+      expect ask("score 1").contains(
+        `"ended_at":5,"training":{"moves":1,"predictions":2,"hits":0,"misses":0,`
+          + `"hit_rate":null,"mean_squared_error":100,"r_squared":0}`
+      )
+    }
   })
 }
