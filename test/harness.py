@@ -73,6 +73,20 @@ def add(sequence, order, side, price, quantity):
     return struct.pack(">BQQBII", 1, sequence, order, side, price, quantity)
 
 
+def cancel(sequence, order):
+    return struct.pack(">BQQ", 3, sequence, order)
+
+
+def clear(sequence):
+    return struct.pack(">BQ", 5, sequence)
+
+
+def opening(first):
+    """Four adds, numbered from `first`. The last one moves the mid price by 10."""
+    orders = [(0, 100, 5), (1, 200, 5), (0, 90, 1), (0, 120, 5)]
+    return [add(first + i, 1 + i, *order) for i, order in enumerate(orders)]
+
+
 def large_book(size=MAX_ORDERS):
     """Its orders share 500 levels on each side."""
     return [

@@ -3,7 +3,8 @@
 import time
 
 from harness import ACCEPTED, GAP, UNAVAILABLE, MAX_ORDERS
-from harness import ask, feed, kill, large_book, start, start_on_new_data, stop, wide_book
+from harness import ask, cancel, clear, feed, large_book, opening, wide_book
+from harness import kill, start, start_on_new_data, stop
 
 
 def stream_and_stop(frames, memory):
@@ -32,3 +33,14 @@ for memory in ["160M", "256M"]:
     assert statuses == {ACCEPTED} and book["sequence"] == MAX_ORDERS
     assert book["bids"] == [{"price": 10_000, "quantity": 5000}]
     assert book["asks"] == [{"price": 10_002, "quantity": 5000}]
+
+# That book was saved, and doesn't fit in this limit. It can still be emptied.
+server = start("32M")
+last = MAX_ORDERS
+assert feed([cancel(last + 1, 1)]) == [(ACCEPTED, last + 1)]
+assert ask("book 1")["asks"] == [{"price": 10_002, "quantity": 4995}]
+assert ask("pause")["is_training"] is False
+assert feed([clear(last + 2)]) == [(ACCEPTED, last + 2)]
+assert ask("book") == {"type": "book", "sequence": last + 2, "bids": [], "asks": []}
+assert feed(opening(last + 3)) == [(ACCEPTED, last + 3 + i) for i in range(4)]
+assert stop(server) == 0
