@@ -1,6 +1,7 @@
 #!/usr/bin/env python3
 """Whatever the limit from 32M up and whatever the book, the server answers every message, and comes
-back with all that it acknowledged, under any other such limit. This takes a few minutes:
+back with all that it acknowledged, under any other such limit. It can then be emptied, and used
+again. This takes a few minutes:
 
     stet build && PROGRAM=tmp/main PORT=7001 slow/any_memory.py [SEED]
 """
@@ -14,8 +15,8 @@ os.environ["PROGRAM"] = os.path.abspath(os.environ["PROGRAM"])
 sys.path.append(os.path.join(os.path.dirname(os.path.abspath(__file__)), "..", "test"))
 
 from harness import ACCEPTED, GAP, UNAVAILABLE, MAX_ORDERS, MAX_U32
-from harness import add, ask, feed, kill, large_book, reports, start, start_on_new_data, stop
-from harness import wide_book
+from harness import add, ask, cancel, clear, feed, large_book, opening, reports, wide_book
+from harness import kill, start, start_on_new_data, stop
 
 seed = int(sys.argv[1]) if len(sys.argv) > 1 else random.randrange(1 << 32)
 print("seed", seed)
@@ -57,6 +58,15 @@ def check(name, megabytes, is_killed):
         server = start(memory)
         assert reports() == before
         assert stop(server) == 0
+
+    server = start(f"{any_limit()}M")
+    last = ask("pause")["sequence"]
+    ids = [int.from_bytes(frame[9:17], "big") for frame in books[name][: draw.randint(1, last)]]
+    frames = [cancel(last + 1 + i, order) for i, order in enumerate(ids)]
+    last += len(frames)
+    frames += [clear(last + 1)] + opening(last + 2)
+    assert {status for status, _ in feed(frames)} == {ACCEPTED}
+    assert stop(server) == 0
 
 
 books = {"large": large_book(), "wide": wide_book(), "scattered": scattered_book()}

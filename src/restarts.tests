@@ -1,6 +1,7 @@
 // These tests crash the real main, and compare what it comes back with to a State that never
 // crashed.
 import json
+import runtime
 import tasks
 import server/scenarios {
   close, connect_to, kill, power_loss, send_sigterm, set_disk_fault, start, wait, write_bytes,
@@ -10,7 +11,7 @@ import ./client
 import ./event { Event, Message }
 import ./feed
 import ./main
-import ./plain_market { add, random_events }
+import ./plain_market { SmallEvent, add, random_events }
 import ./score { Days }
 import ./state { Command, Query, State }
 
@@ -300,6 +301,45 @@ test "a pause, a reset, a limit or a carry setting that can't be saved isn't rep
     expect ask(request) == `{"error":"unavailable"}` + "\n"
     expect reports() == expected_reports(events)
     expect not reports().contains(`"moves_learned":0`)
+  })
+}
+
+type Step = send(SmallEvent) | clear | pause | resume | reset | limit(u8) | carry(Bool)
+
+test "a shortage of memory refuses only adds and modifies, and the rest work as usual" (
+  steps: List<Step>,
+) {
+  var events = random_events(4, 40), done = feed_commands(events)
+  with_server(() => {
+    _ = replay(events, 0, 40)
+    runtime.simulate_memory_shortage(true)
+    for step in steps + [Step.send(:add(1, :bid, 1, 1)), Step.clear] {
+      (request, command): (Text, Command) = match step {
+        :send(small) =>
+          ("", :feed(Message { sequence: u64(events.size + 1), event: small.event() }))
+        :clear => ("", :feed(Message { sequence: u64(events.size + 1), event: :clear }))
+        :pause => ("pause", :pause)
+        :resume => ("resume", :resume)
+        :reset => ("reset", :reset)
+        :limit(ticks) => ("limit {u32(ticks) + 1}", :limit(u32(ticks) + 1))
+        :carry(is_on) => (if is_on { "carry on" } else { "carry off" }, :carry(is_on))
+      }
+
+      if command is :feed(message) {
+        ack = replay(events + [message.event], events.size, events.size + 1)[0]
+        expect (ack.status == unavailable) == (message.event is :add(_, _) | :modify(_, _, _))
+        if ack.status == unavailable { continue }
+        events.push(message.event)
+      } else {
+        expect ask("{request}\n").starts_with(`{"type":"model"`)
+      }
+
+      done.push(command)
+      expect reports() == reports_after(done)
+    }
+
+    restart(:kill)
+    expect reports() == reports_after(done)
   })
 }
 
