@@ -21,6 +21,7 @@ Should a clear during a pause zero the weights when carrying is off? The request
 15. However the server ends, the same build restarts with everything that it acknowledged, and nothing half applied.
 16. Data that an earlier build saved at a clean stop opens with the same book, weights, settings and scores.
 17. At any memory limit from 32M up, a large book never kills the server.
+18. A shortage of memory never refuses a clear, a cancel or a client's command.
 
 ## Other rules
 - The feed's format is this program's own, and a window counts accepted events, so the results don't depend on how fast the feed is replayed.
@@ -40,7 +41,7 @@ Should a clear during a pause zero the weights when carrying is off? The request
 - If a side of the book empties, the predictions since the last move aren't trained on. That counts as neither a learned move nor a skipped one.
 - A prediction's tally goes by whether training is on when its move happens, and not when it was made. A move over the limit drops the waiting predictions even during a pause, when `moves_skipped` doesn't count it.
 - A clear ends the day only if a prediction was made in it, even one that was dropped. The predictions that were waiting in data from before the scores are trained on, but are in no score, so they don't make a clear end day 1.
-- When the disk is full or memory is short, a clear gets status 8 as any other message does.
+- When the disk is full, a clear gets status 8 as any other message does. When memory is short, which is from about 70% of the limit, only an add or a modify does, even one that would have been rejected.
 - Each port takes 200 connections, and closes any more. A connection is closed after an hour of silence, or a minute of not reading its replies. The system reports reading in large steps, so under about 2 KB a second can count as not reading.
 - At a stop, peers have two or three seconds to read their last replies.
 - After a malformed request, the server sends all the replies up to it, closes its own side and ignores any more input. The connection keeps its place until the peer closes too, or is silent for an hour.

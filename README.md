@@ -9,7 +9,7 @@ A server to run beside a replayed market feed. It keeps a limit order book, meas
 
 It prints `ready` once it's listening, on this machine only, and there's no sign-in. Stop it with Ctrl-C or SIGTERM, and do that before you switch to a new build, which won't replay a log that another build left in a crash. This build opens an earlier build's data with carrying on, data from before the scores on day 1 with nothing counted, and data from before the move limit with a limit of 50 and no moves skipped too. An earlier build can't open it again afterward, so keep a copy if you may go back.
 
-A million orders need 128 MB of memory, whatever their prices. The server's limit is `STET_MEMORY`, as in `STET_MEMORY=128M`, or else the container's or the machine's. With less, down to 32M, it keeps running, and a message that it has no room for gets status 8. It loads a saved book even if that's over `STET_MEMORY`, so a container needs room for the whole of it.
+A million orders need 128 MB of memory, whatever their prices. The server's limit is `STET_MEMORY`, as in `STET_MEMORY=128M`, or else the container's or the machine's. With less, down to 32M, it keeps running, and an add or a modify that it has no room for gets status 8. Cancels, trades, clears and clients' commands still work. A clear gives the book's memory back at once, but after cancels most of it is only freed by a restart. It loads a saved book even if that's over `STET_MEMORY`, so a container needs room for the whole of it.
 
 This sends three orders, and asks for the prediction:
 
@@ -202,7 +202,7 @@ Saved data is checked each time it's loaded: its checksums, that the book isn't 
 
 ## What's only tested
 - Restarts, after simulated kills, power cuts and disk faults, and a real kill with a full book. That includes keeping clears, limits, the carry setting and scores. So are the refusal of damaged data, and opening an earlier build's.
-- That a million orders fit in 128 MB, and don't kill the server at any limit from 32M up. test/memory.py tries a few limits, and slow/any_memory.py draws many.
+- That a million orders fit in 128 MB, and don't kill the server at any limit from 32M up, and that a shortage refuses only adds and modifies. test/memory.py tries a few limits, and slow/any_memory.py draws many.
 - The features, the weights and a score's three figures, against a plain version of the server, through pauses, resets, new limits, carrying on and off, stub quotes and clears. So is that with carrying off a day is learned and scored as on a new server, that the mean squared error is never negative, and that an ended day's figures keep every digit.
 - All that's between the sockets and the engine: passing requests to it and its replies back, what a client's words mean, the status numbers and the JSON, the default depth, timeouts, quotas and peers that read slowly.
 - That the windows' lengths are 10, 100 and 1,000.

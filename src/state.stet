@@ -69,6 +69,7 @@ pub fn run_engine(folder: Path, serve: concurrent fn() fails error.Error) {
     Engine,
     folder,
     Stored.new,
+    config: state_machine.Config<Command> { may_grow: some(may_grow(_)) },
     execute: (edit stored, command) => stored.state.execute(command),
     look_up: (stored, query) => Box.of(
       if stored.is_damaged { Report.damaged } else { stored.state.look_up(query) }
@@ -94,6 +95,16 @@ pub Command is Bytes
 // A restart replays the very commands that were logged.
 pub proof fn commands_read_back(command: Command) {
   claim bytes.try_decode<Command>(bytes.encode(command)) == command
+}
+
+// When memory is short the engine refuses just these, so the book can always be emptied. A modify
+// can add a price level. All else that a command adds to, such as a window, has a small bound.
+fn may_grow(command: Command) -> Bool {
+  :feed(message) = command else return false
+  match message.event {
+    :add(_, _) | :modify(_, _, _) => true
+    :cancel(_) | :trade(_, _) | :clear => false
+  }
 }
 
 pub type Answer = handled(sequence: u64, rejection: Rejection?) | report(BoxedReport)
