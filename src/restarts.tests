@@ -4,8 +4,8 @@ import json
 import runtime
 import tasks
 import server/scenarios {
-  close, connect_to, kill, power_loss, send_sigterm, set_disk_fault, start, wait, write_bytes,
-  write_bytes_until,
+  checkpoint, close, connect_to, kill, power_loss, send_sigterm, set_disk_fault, start, start_build,
+  wait, write_bytes, write_bytes_until,
 }
 import ./client
 import ./event { Event, Message }
@@ -340,6 +340,27 @@ test "a shortage of memory refuses only adds and modifies, and the rest work as 
 
     restart(:kill)
     expect reports() == reports_after(done)
+  })
+}
+
+test "a stop that can't save exits with 1 and says what to do, and doing that works" {
+  opening = [add(1, :bid, 100, 5), add(2, :ask, 200, 5), add(3, :bid, 90, 1), add(4, :bid, 120, 5)]
+  with_server(() => {
+    _ = replay(opening, 0, 4)
+    since = checkpoint()
+    set_disk_fault(each(:full, :error))
+    send_sigterm()
+    expect since.exit_codes() == [1]
+    expect since.log_lines().count(line => line.contains("start this same build again")) == 1
+
+    set_disk_fault(:ok)
+    start([])
+    expect last_saved() == 4 and ask("model\n").contains(`"bias":0.1,`)
+    send_sigterm()
+    expect since.exit_codes() == [1, 0]
+
+    start_build(1, [])
+    expect reports() == expected_reports(opening)
   })
 }
 
