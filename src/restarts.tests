@@ -4,8 +4,8 @@ import json
 import runtime
 import tasks
 import server/scenarios {
-  checkpoint, close, connect_to, kill, power_loss, send_sigterm, set_disk_fault, start, start_build,
-  wait, write_bytes, write_bytes_until,
+  checkpoint, close, connect_to, kill, power_loss, program_is_running, send_sigterm, set_disk_fault,
+  start, start_build, wait, write_bytes, write_bytes_until,
 }
 import ./client
 import ./event { Event, Message }
@@ -361,6 +361,28 @@ test "a stop that can't save exits with 1 and says what to do, and doing that wo
 
     start_build(1, [])
     expect reports() == expected_reports(opening)
+  })
+}
+
+test "whatever fails, a stop exits with 0 only if another build can then open the data" {
+  events = random_events(3, 60)
+  with_server(() => {
+    _ = replay(events, 0, 40)
+    since = checkpoint()
+    acks = simulate(() => {
+      heard = replay(events, 40, 60)
+      send_sigterm()
+      heard
+    })
+
+    codes = since.exit_codes()
+    expect codes.all(code => code is 0 | 1)
+    is_ready = codes.last() == 0
+    power_loss()
+    start_build(if is_ready { 1 } else { 0 }, [])
+    saved = last_saved()
+    expect saved >= 40 and acks.all(ack => ack.last_saved <= saved)
+    expect reports() == expected_reports(events[..saved])
   })
 }
 
