@@ -22,6 +22,7 @@ Should a clear during a pause zero the weights when carrying is off? The request
 16. Data that an earlier build saved at a clean stop opens with the same book, weights, settings and scores.
 17. At any memory limit from 32M up, a large book never kills the server.
 18. A shortage of memory never refuses a clear, a cancel or a client's command.
+19. A stop exits with 0 only if the data is ready for a later build.
 
 ## Other rules
 - The feed's format is this program's own, and a window counts accepted events, so the results don't depend on how fast the feed is replayed.
@@ -44,6 +45,7 @@ Should a clear during a pause zero the weights when carrying is off? The request
 - When the disk is full, a clear gets status 8 as any other message does. When memory is short, which is from about 70% of the limit, only an add or a modify does, even one that would have been rejected.
 - Each port takes 200 connections, and closes any more. A connection is closed after an hour of silence, or a minute of not reading its replies. The system reports reading in large steps, so under about 2 KB a second can count as not reading.
 - At a stop, peers have two or three seconds to read their last replies.
+- A stop always saves the data, and exits with 1 if that fails or takes over 20 s, even if nothing had changed. A signal that comes before `ready` ends the server as a kill does.
 - After a malformed request, the server sends all the replies up to it, closes its own side and ignores any more input. The connection keeps its place until the peer closes too, or is silent for an hour.
 - A request that's cut off by the end of its connection is malformed, so a client's last line needs its newline. A line has at most 256 bytes.
 - The exit code is 2 for a bad option or a log that another build left in a crash, 3 if the data is in use, 4 if it's damaged, and 1 for any other failure. Damaged data is left as it is.

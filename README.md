@@ -7,7 +7,9 @@ A server to run beside a replayed market feed. It keeps a limit order book, meas
     stet build
     tmp/main --feed-port 7001 --client-port 7002 --data data
 
-It prints `ready` once it's listening, on this machine only, and there's no sign-in. Stop it with Ctrl-C or SIGTERM, and do that before you switch to a new build, which won't replay a log that another build left in a crash. This build opens an earlier build's data with carrying on, data from before the scores on day 1 with nothing counted, and data from before the move limit with a limit of 50 and no moves skipped too. An earlier build can't open it again afterward, so keep a copy if you may go back.
+It prints `ready` once it's listening, on this machine only, and there's no sign-in. Stop it with Ctrl-C or SIGTERM, and do that before you switch to a new build, which won't replay a log that another build left in a crash. **Check the stop's exit code.** 0 means that a later build can open the data. If it couldn't be saved for one, the code is 1, and nothing that was acknowledged is lost: once the disk works and has room, start the same build and stop it again.
+
+This build opens data from before the carry setting with carrying on, data from before the scores on day 1 with nothing counted, and data from before the move limit with a limit of 50 and no moves skipped too. An earlier build can't open it again afterward, so keep a copy if you may go back.
 
 A million orders need 128 MB of memory, whatever their prices. The server's limit is `STET_MEMORY`, as in `STET_MEMORY=128M`, or else the container's or the machine's. With less, down to 32M, it keeps running, and an add or a modify that it has no room for gets status 8. Cancels, trades, clears and clients' commands still work. A clear gives the book's memory back at once, but after cancels most of it is only freed by a restart. It loads a saved book even if that's over `STET_MEMORY`, so a container needs room for the whole of it.
 
@@ -201,7 +203,7 @@ These are proved too.
 Saved data is checked each time it's loaded: its checksums, that the book isn't crossed and repeats no id, that each window is within its length and adds up, that the right number of days is kept, and that the scores count no more predictions than there were messages. If it fails, the server exits with code 4. But after a crash, a log that has lost its end passes these checks, and the server starts without the events and the clients' commands that were in that part. So stop the server before you copy its data.
 
 ## What's only tested
-- Restarts, after simulated kills, power cuts and disk faults, and a real kill with a full book. That includes keeping clears, limits, the carry setting and scores. So are the refusal of damaged data, and opening an earlier build's.
+- Restarts, after simulated kills, power cuts and disk faults, and a real kill with a full book. That includes keeping clears, limits, the carry setting and scores. So are the refusal of damaged data, opening an earlier build's, and that a stop exits with 0 only if another build can open the data.
 - That a million orders fit in 128 MB, and don't kill the server at any limit from 32M up, and that a shortage refuses only adds and modifies. test/memory.py tries a few limits, and slow/any_memory.py draws many.
 - The features, the weights and a score's three figures, against a plain version of the server, through pauses, resets, new limits, carrying on and off, stub quotes and clears. So is that with carrying off a day is learned and scored as on a new server, that the mean squared error is never negative, and that an ended day's figures keep every digit.
 - All that's between the sockets and the engine: passing requests to it and its replies back, what a client's words mean, the status numbers and the JSON, the default depth, timeouts, quotas and peers that read slowly.

@@ -23,11 +23,16 @@ fn listen_and_serve(options: Options) {
   serve.run(serve.Listeners { feed: feed.id(), clients: clients.id() })
 }
 
-// The exit code is 2 for a bad option or another build's log, 3 if the data is in use, 4 if it's
-// damaged, and 1 for any other failure.
+// The exit code is 0 only if a later build can open the data. It's 2 for a bad option or another
+// build's log, 3 if the data is in use, 4 if it's damaged, and 1 for any other failure.
 fn main() {
   system.private_file_modes()  // so that this machine's other users can't read what it saves
   options = cli.read<Options>("ofi")
   folder: Path = options.data?.path() else "data"
-  with Engine = state_machine.new() { state.run_engine(folder, () => listen_and_serve(options)) }
+  with Engine = state_machine.new() {
+    state.run_engine(folder, () => {
+      listen_and_serve(options)
+      state.save_for_later_builds()
+    })
+  }
 }

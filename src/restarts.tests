@@ -364,6 +364,33 @@ test "a stop that can't save exits with 1 and says what to do, and doing that wo
   })
 }
 
+test "a stop saves, and exits with 0, as soon as a disk that was failing works again" {
+  events = random_events(4, 21)
+  with_server(() => {
+    _ = replay(events, 0, 20)
+    set_disk_fault(each(:full, :error))
+    expect replay(events, 20, 21) == [Ack { status: unavailable, last_saved: 0 }]
+    set_disk_fault(:ok)
+    since = checkpoint()
+    send_sigterm()
+    expect since.exit_codes() == [0]
+
+    start_build(1, [])
+    expect last_saved() >= 20 and reports() == expected_reports(events[..last_saved()])
+  })
+}
+
+test "a start after a kill answers reads, even on a disk that's full" {
+  events = random_events(4, 20)
+  with_server(() => {
+    _ = replay(events, 0, 20)
+    kill()
+    set_disk_fault(:full)
+    start([])
+    expect reports() == expected_reports(events)
+  })
+}
+
 test "whatever fails, a stop exits with 0 only if another build can then open the data" {
   events = random_events(3, 60)
   with_server(() => {

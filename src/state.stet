@@ -4,6 +4,7 @@ import bytes { Bytes }
 import error
 import json { Json }
 import sorted
+import tasks
 import server/state_machine
 import ./book { Book, Level, Top }
 import ./event { Message, Order, OrderId, Rejection }
@@ -11,6 +12,8 @@ import ./flow { Window }
 import ./model { Model, MoveLimit, Vector }
 import ./score { Days, ScoreReport, Scoreboard }
 import ./snapshot { Stored }
+
+const last_snapshot_timeout = 20s
 
 pub shared port Engine =
   state_machine.Machine<Stored, Command, Query, Answer, OutOfSequence, BoxedReport>
@@ -85,6 +88,15 @@ pub fn run_engine(folder: Path, serve: concurrent fn() fails error.Error) {
 fn refuse_damaged_data() {
   if state_machine.look_up(Engine, :model).value is not :damaged { return }
   fail error.failed("the data is damaged: its orders don't make a book", :damaged, :app)
+}
+
+// Another build won't replay the log, so all of it has to be in a snapshot. The engine takes one as
+// it closes, but doesn't fail if it can't.
+pub fn save_for_later_builds() {
+  if tasks.uncanceled(last_snapshot_timeout, () => state_machine.snapshot_now(Engine)) { return }
+  fail error.other("""
+    the data couldn't be saved for a later build, but nothing that was acknowledged is lost. Once the disk works and has room, start this same build again, and stop it before you switch builds
+    """)
 }
 
 // ## Commands
