@@ -1,7 +1,7 @@
 // Scripted peers talk to the loop and the real engine, on a simulated network and disk.
 import fake_net
 import json
-import system { FakeDisk, FakeEnv }
+import system { FakeDisk, FakeEnv, FakeLog }
 import test_peers { Client, Step, with_peers }
 import server/fakes { FakeSignal }
 import ./event { Event, Message }
@@ -482,5 +482,78 @@ test "a shutdown acknowledges all that's saved to a feed that's behind with its 
       expect 100_000 < saved.sequence < 200_000
       expect heard.acks() == List.filled_by(Int(saved.sequence), i => (2, i + 1))
     })
+  }
+}
+
+// ## Lost messages
+
+fn loss_warnings(log: [Text]) -> List<Text> { log.filter(line => line.contains("may be lost")) }
+
+// Returns the number that each warning gives, if it gives one.
+fn warned_numbers(log: [Text]) -> List<Int?> {
+  loss_warnings(log).map(line => line.words().filter_map(word => word.to_int()).first().map(n => n))
+}
+
+type Few = Int where 0 <= it <= 5
+type Farewell = reset | shutdown | close | cut_off | malformed | silence | stay
+
+// Each feed resends some of the earlier messages, sends some new ones and skips ahead. The new ones
+// are rejected unless they're clears.
+data Visit { resent: Few, new: Few, skips: Bool, clears: Bool, farewell: Farewell }
+
+test "each feed that's reset gets one warning with its own last message, and no other peer does" (
+  visits: [Visit; 3],
+) with Log = FakeLog.new() {
+  var peers: List<Client> = [
+    peer("client", client_port, 100, [send("model\n"), Step { after_ms: 50, action: :reset }]),
+  ]
+  var last = 0, expected = List<Int?>()
+  for i, visit in visits {
+    var input = List<u8>()
+    for sequence in max(last - visit.resent + 1, 0)..=last + visit.new {
+      input.extend(frame(u64(sequence), if visit.clears { :clear } else { :cancel(1) }))
+    }
+
+    last += visit.new
+    if visit.skips { input.extend(frame(u64(last + 2), :clear)) }
+
+    // The later feeds have sent their messages by then.
+    farewell: List<Step> = match visit.farewell {
+      :reset => [Step { after_ms: 5000, action: :reset }]
+      :shutdown => [Step { after_ms: 5000, action: :shutdown }]
+      :close => [Step { after_ms: 5000, action: :close }]
+      :cut_off => [send([1]), Step { after_ms: 5000, action: :shutdown }]
+      :malformed => [send([0]), Step { after_ms: 5000, action: :close }]
+      :silence => []
+      :stay => [Step { after_ms: 50m.ms(), action: :send(frame(0, :clear)) }]
+    }
+
+    peers.push(peer("feed {i}", feed_port, 1000 * (i + 1), [send(input)] + farewell))
+    if visit.farewell is :reset {
+      expected.push(if visit.new > 0 { last } else { none })
+    }
+  }
+
+  _ = play(peers, lasting: 70m)
+  expect warned_numbers(Log.lines) == expected
+}
+
+// The feed's messages are more than the server takes before it stops reading.
+test "however a feed that doesn't read is cut off, one warning gives the last message handled"
+    with Log = FakeLog.new() {
+  // It's reset, it's closed for not reading, it's reset during a stop, or a stop gives up on it.
+  (reset_at, stop_at) = each<(Duration?, Duration)>((5s, 2m), (none, 2m), (11s, 10s), (none, 10s))
+  var peers: List<Client> = [
+    peer("feed", feed_port, 100, [Step { action: :limit_reads(0, 1) }, send(flood())]),
+    peer("client", client_port, 4000, [send("model\n")]),
+  ]
+  if reset_at is some(at) {
+    peers.push(Client { name: "feed", steps: [Step { after_ms: at.ms(), action: :reset }] })
+  }
+
+  with Signal = FakeSignal { at_ms: stop_at.ms() } {
+    heard = play(peers, lasting: 3m, must_finish: false)
+    handled = json.parse(heard[1].lines()[0]).at("sequence").int()
+    expect 0 < handled < 200_000 and warned_numbers(Log.lines) == [handled]
   }
 }
