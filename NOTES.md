@@ -46,6 +46,7 @@ Should a clear during a pause zero the weights when carrying is off? The request
 - Each port takes 200 connections, and closes any more. A connection is closed after an hour of silence, or a minute of not reading its replies. The system reports reading in large steps, so under about 2 KB a second can count as not reading.
 - At a stop, peers have two or three seconds to read their last replies.
 - A stop always saves the data, and exits with 1 if that fails or takes over 20 s, even if nothing had changed. A signal that comes before `ready` ends the server as a kill does.
+- The warning that messages may be lost goes by how a feed's connection ended, even if nothing was lost. Its number is that of the last message from that connection that was accepted or rejected, and never a duplicate's, a gap's or that of one with status 8. A feed that a stop gives up on counts as closed for not reading. One that's closed for silence, or because its port is full, gets no warning.
 - After a malformed request, the server sends all the replies up to it, closes its own side and ignores any more input. The connection keeps its place until the peer closes too, or is silent for an hour.
 - A request that's cut off by the end of its connection is malformed, so a client's last line needs its newline. A line has at most 256 bytes.
 - The exit code is 2 for a bad option or a log that another build left in a crash, 3 if the data is in use, 4 if it's damaged, and 1 for any other failure. Damaged data is left as it is.

@@ -57,7 +57,7 @@ fn Server.wait_for_work(edit self) {
       :data(key, bytes) => @session(key).receive(bytes)
       :read_closed(key) => @session(key).end_input()
       :writable(key) => @send_replies(key)
-      :closed(key, _) => _ = @sessions.swap_remove(key)
+      :closed(key, reason) => @end_session(key, reason)
     }
   }
 }
@@ -67,6 +67,25 @@ fn Server.admit(edit self, take socket: net.Conn, role: Role) {
   if @sessions.count((_, session) => session.role == role) >= max_sessions_per_port { return }
   if @sockets.add(@next_key, socket) { @sessions[@next_key] = Session.new(role) }
   @next_key += 1
+}
+
+fn Server.end_session(edit self, key: Int, reason: conns.CloseReason) {
+  match reason {
+    :reset | :aborted => warn_of_loss(@session(key), "was reset")
+    :write_timeout => warn_of_loss(@session(key), "was closed for not reading")
+    :closed | :idle_timeout => {}
+  }
+
+  @sessions.swap_remove(key)
+}
+
+// The server can't know what never reached it, and the feed may have seen no error.
+fn warn_of_loss(session: Session, what_happened: Literal) {
+  if session.role is not :feed { return }
+  Log.line(match session.last_handled {
+    some(last) => "a feed's connection {what_happened}, so messages may be lost. The last that was handled from it is number {last}"
+    none => "a feed's connection {what_happened}, so messages may be lost. None was handled from it"
+  })
 }
 
 fn Server.session(self, key: Int) -> edit Session {
@@ -113,6 +132,12 @@ fn Server.close_all(edit self) {
 
   while not @sockets.is_empty() and not tasks.is_canceled() {
     @sockets.wait()
-    while @sockets.next() is not none {}
+    while @sockets.next() is some(event) {
+      if event is :closed(key, reason) { @end_session(key, reason) }
+    }
+  }
+
+  for key, session in @sessions {
+    if @sockets.unsent_bytes(key) > 0 { warn_of_loss(session, "was closed for not reading") }
   }
 }

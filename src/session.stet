@@ -14,6 +14,8 @@ pub type Session {
   is_over: Bool = false,
   // Replies that the connection had no room for. No more requests are taken until they've gone.
   pub held_replies: List<u8> = [],
+  // The number of this connection's last message that was accepted or rejected.
+  pub readonly last_handled: u64? = none,
 }
 
 // The requests that one session has in one round of the loop.
@@ -82,7 +84,11 @@ fn Session.ending_without_request(self) -> Ending? {
 
 // Encodes the engine's replies to a batch, and then the reason that the session ended, if it did.
 pub fn Session.hold_replies(edit self, replies: [Reply], ending: Ending?) {
-  for reply in replies { @held_replies.extend(encode_reply(@role, reply)) }
+  for reply in replies {
+    @held_replies.extend(encode_reply(@role, reply))
+    if reply is :answered(:handled(sequence, _)) { @last_handled = sequence }
+  }
+
   if ending == :malformed { @held_replies.extend(malformed_reply(@role)) }
 }
 
