@@ -53,6 +53,34 @@ Each message gets an acknowledgment, in order: a status (1 byte), and the number
 | 8 | Unavailable, as when the disk is full or memory is short. It may or may not be saved, so send it again. The number is 0 |
 | 9 | Malformed. The number is 0, and the connection closes |
 
+### Streaming a long day
+**Don't close the connection until you've read the last acknowledgment.** Closing sooner resets it, and the rest of the day is lost, with no error on your side. When a feed's connection is reset, or is closed for not reading, the server writes a line on standard error. It says that messages may be lost, and gives the number of the last one that was handled from that connection, if any.
+
+To go at full speed safely, send from one thread while another reads:
+
+```python
+import socket, struct, threading
+
+def stream(messages):
+    """Each message is its kind, and the bytes after its number. Returns their statuses."""
+    with socket.create_connection(("127.0.0.1", 7001)) as feed, feed.makefile("rb") as acks:
+        feed.sendall(struct.pack(">BQ", 5, 0))  # Number 0 only asks for the last number.
+        _, last = struct.unpack(">BQ", acks.read(9))
+        frames = b"".join(
+            struct.pack(">BQ", kind, number) + rest
+            for number, (kind, rest) in enumerate(messages, last + 1)
+        )
+        threading.Thread(target=feed.sendall, args=[frames]).start()
+        return [struct.unpack(">BQ", acks.read(9))[0] for _ in messages]  # Fails if it's cut off.
+
+def order(i):
+    price = 10_001 + i % 1000 if i % 2 else 10_000 - i % 1000
+    return 1, struct.pack(">QBII", i, i % 2, price, 5)
+
+statuses = stream([order(i) for i in range(1, 50_001)])
+assert max(statuses) <= 5  # Each was accepted or rejected, so the whole day is on disk.
+```
+
 ### One day after another
 A recorded day ends with orders still resting, so send a clear before the next one. In sequence it's always accepted, even on an empty book or during a pause. It frees every id, and nothing of the day before is carried over but the weights. The two counts stay too, unless you [turn carrying off](#starting-each-day-from-zero), which zeroes them and the weights. The limit and a pause stay as they are. It also ends the day's [score](#scores).
 
@@ -206,5 +234,6 @@ Saved data is checked each time it's loaded: its checksums, that the book isn't 
 - Restarts, after simulated kills, power cuts and disk faults, and a real kill with a full book. That includes keeping clears, limits, the carry setting and scores. So are the refusal of damaged data, opening an earlier build's, and that a stop exits with 0 only if another build can open the data.
 - That a million orders fit in 128 MB, and don't kill the server at any limit from 32M up, and that a shortage refuses only adds and modifies. test/memory.py tries a few limits, and slow/any_memory.py draws many.
 - The features, the weights and a score's three figures, against a plain version of the server, through pauses, resets, new limits, carrying on and off, stub quotes and clears. So is that with carrying off a day is learned and scored as on a new server, that the mean squared error is never negative, and that an ended day's figures keep every digit.
-- All that's between the sockets and the engine: passing requests to it and its replies back, what a client's words mean, the status numbers and the JSON, the default depth, timeouts, quotas and peers that read slowly.
+- All that's between the sockets and the engine: passing requests to it and its replies back, what a client's words mean, the status numbers and the JSON, the default depth, timeouts, quotas, peers that read slowly and the warning of lost messages.
+- The Python examples on this page.
 - That the windows' lengths are 10, 100 and 1,000.
