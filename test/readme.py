@@ -32,3 +32,11 @@ run([example_under("Streaming a long day")])
 assert ask("model")["sequence"] == 50_000
 assert stop(server) == 0
 assert "may be lost" not in open("log").read()
+
+# The later day is tested with the trained weights.
+server = start_on_new_data()
+ask("carry off")
+run(map(example_under, ["One day after another", "Training on some days and testing on another"]))
+test_day = ask("score")["first_day"] - 1
+assert ask(f"score {test_day}")["paused"]["hit_rate"] == 1
+assert stop(server) == 0
