@@ -1,5 +1,6 @@
 #!/usr/bin/env python3
 """Runs README.md's examples, as they're written, against the built server."""
+import itertools
 import pathlib
 import re
 
@@ -33,10 +34,19 @@ assert ask("model")["sequence"] == 50_000
 assert stop(server) == 0
 assert "may be lost" not in open("log").read()
 
-# The later day is tested with the trained weights.
-server = start_on_new_data()
-ask("carry off")
-run(map(example_under, ["One day after another", "Training on some days and testing on another"]))
-test_day = ask("score")["first_day"] - 1
-assert ask(f"score {test_day}")["paused"]["hit_rate"] == 1
-assert stop(server) == 0
+# Whatever the settings were, the later day is tested with the weights that training ended with.
+testing = ["One day after another", "Training on some days and testing on another"]
+for carry, switch in itertools.product(["on", "off"], ["resume", "pause"]):
+    server = start_on_new_data()
+    ask(f"carry {carry}")
+    ask(switch)
+    run(map(example_under, testing))
+    test_day = ask("score")["first_day"] - 1
+    tested, trained = ask(f"score {test_day}"), ask(f"score {test_day - 3} {test_day - 1}")
+    assert tested["paused"]["hit_rate"] == 1, f"zero weights were tested with carrying {carry}"
+    assert (tested["training"]["moves"], tested["paused"]["moves"]) == (0, 9)
+    assert (trained["training"]["moves"], trained["paused"]["moves"]) == (27, 0)
+
+    model = ask("model")
+    assert model["moves_learned"] >= 9 and model["carries_weights"] == (carry == "on")
+    assert stop(server) == 0
