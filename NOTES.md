@@ -1,15 +1,12 @@
 # Notes
 
-## Open question
-Should a clear during a pause zero the weights when carrying is off? The request for `carry off` says that a clear zeroes them, and doesn't mention a pause, but rule 6 says that the feed can't change them during one. Rule 6 is kept: that clear leaves the weights, and the two counts that describe them. So after `resume`, the day goes on from the old weights until a clear or a `reset`. To have them zeroed, rule 6 needs an exception.
-
 ## Rules that must always hold
 1. The best bid is always below the best ask. An event that would cross the book is rejected, and leaves it untouched.
 2. Each window's imbalance is the sum of the contributions of the events inside that window.
 3. Decoding an encoded feed message gives back the same message.
 4. After a restart, the book and the weights are exactly what they were after the last acknowledged event. No event is half applied.
 5. No event is applied twice or out of order, however often the feed reconnects and resends.
-6. While training is paused, the feed doesn't change my weights.
+6. While training is paused, the feed doesn't change my weights, with no exception. So a clear then keeps them and both counts, even with carrying off.
 7. A move that's larger than my limit never changes the weights.
 8. After a clear, nothing of the earlier orders or their flow affects the book, the windows or what's learned next, except through the weights.
 9. A restart finds a clear either wholly done or not done, and keeps every clear, limit and carry setting that was acknowledged.

@@ -154,7 +154,9 @@ In a request, a day is from 1 to 4,294,967,295, and A can't be above B. If any o
 A figure with nothing to divide by is null.
 
 ### Training on some days and testing on another
-Replay the training days, pause, replay the test day, and read its `paused` tally. Wait for a day's last acknowledgment before you pause, or the pause may overtake it. This carries on from the example under "One day after another", whose `send`, `add`, `CLEAR` and `number` it uses.
+Replay the training days, **pause before the clear that ends the last of them,** replay the test day, and read its `paused` tally. With [carrying off](#starting-each-day-from-zero), a clear before the pause would zero the weights, and you'd test nothing. This way they're kept under either setting, though with carrying off they come from the last training day alone. Wait for a day's last acknowledgment before you pause, or the pause may overtake it.
+
+This carries on from the example under "One day after another", whose `send`, `add`, `CLEAR` and `number` it uses.
 
 ```python
 import json
@@ -165,23 +167,22 @@ def ask(request):
     print(request, file=client, flush=True)
     return json.loads(client.readline())
 
-def replay(day):
+def replay(messages):
     global number
-    for message in day + [CLEAR]:
+    for message in messages:
         number += 1
         assert send(number, *message)[0] <= 5  # It was accepted or rejected.
 
 def rising_day(price):
     return [add(1, 1, price + 20, 5)] + [add(2 + i, 0, price + i, 5) for i in range(10)]
 
-replay([])  # End any day that's under way.
+replay([CLEAR])  # End any day that's under way.
 ask("resume")
 first = ask("score")["first_day"]
-for price in [100, 110, 120]:
-    replay(rising_day(price))
+replay(rising_day(100) + [CLEAR] + rising_day(110) + [CLEAR] + rising_day(120))
 
-ask("pause")
-replay(rising_day(130))
+ask("pause")  # This comes before the third day's clear.
+replay([CLEAR] + rising_day(130) + [CLEAR])
 
 print(ask(f"score {first} {first + 2}")["training"])  # {'moves': 27, 'predictions': 27, …
 print(ask(f"score {first + 3}")["paused"])  # {'moves': 9, 'predictions': 9, 'hits': 9, …
@@ -201,7 +202,7 @@ for setting in ["on", "off"]:
     ask("reset")
     first = ask("score")["first_day"]
     for price in [100, 110, 120]:
-        replay(rising_day(price))
+        replay(rising_day(price) + [CLEAR])
     print(setting, ask(f"score {first} {first + 2}")["training"]["mean_squared_error"])
 ```
 

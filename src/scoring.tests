@@ -372,6 +372,23 @@ test "a clear during a pause keeps the weights and the counts, even with carryin
   })
 }
 
+test "with carrying off, a pause before the day's clear lets the next day test its weights" {
+  with_server(() => {
+    _ = ask("carry off")
+    send(1, opening())
+    _ = ask("pause")
+    send(5, [Event.clear] + opening() + [Event.clear])
+    expect bias() == 0.1 and ask_model().moves_learned == 1
+    expect_same_tally(ask_score("score 2").paused, TallyReport {
+      ..after_opening,
+      hits: 2,
+      hit_rate: 1.0,
+      mean_squared_error: 98.01,
+      r_squared: 0.0199,
+    })
+  })
+}
+
 test "the carry setting survives a reset and a restart, and a replayed clear goes by its own" {
   stop = each(Stop.all)
   day = opening() + [Event.clear]
