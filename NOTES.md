@@ -46,5 +46,5 @@
 - The warning that messages may be lost goes by how a feed's connection ended, even if nothing was lost. Its number is that of the last message from that connection that was accepted or rejected, and never a duplicate's, a gap's or that of one with status 8. A feed that a stop gives up on counts as closed for not reading. One that's closed for silence, or because its port is full, gets no warning.
 - After a malformed request, the server sends all the replies up to it, closes its own side and ignores any more input. The connection keeps its place until the peer closes too, or is silent for an hour.
 - A request that's cut off by the end of its connection is malformed, so a client's last line needs its newline. A line has at most 256 bytes.
-- The exit code is 2 for a bad option or a log that another build left in a crash, 3 if the data is in use, 4 if it's damaged, and 1 for any other failure. Damaged data is left as it is.
+- The exit code is 2 for a bad option or a log that another build left in a crash, 3 if the data is in use, 4 if it's damaged, and 1 for any other failure. Damaged data is left as it is, though a start after a crash may first copy its log.
 - After a crash, damage to the very last write, or the loss of any amount of the log's end, can't be told from a write that was cut off. Those events are dropped, with at most a line in the log, and the feed has to send them again.

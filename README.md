@@ -9,7 +9,7 @@ A server to run beside a replayed market feed. It keeps a limit order book, meas
 
 It prints `ready` once it's listening, on this machine only, and there's no sign-in. Stop it with Ctrl-C or SIGTERM, and do that before you switch to a new build, which won't replay a log that another build left in a crash. **Check the stop's exit code.** 0 means that a later build can open the data. If it couldn't be saved for one, the code is 1, and nothing that was acknowledged is lost: once the disk works and has room, start the same build and stop it again.
 
-This build opens data from before the carry setting with carrying on, data from before the scores on day 1 with nothing counted, and data from before the move limit with a limit of 50 and no moves skipped too. An earlier build can't open it again afterward, so keep a copy if you may go back.
+This build opens data from before the carry setting with carrying on, data from before the scores on day 1 with nothing counted, and data from before the move limit with a limit of 50 and no moves skipped too. An earlier build can't open any data again once this one has saved it, so keep a copy if you may go back.
 
 A million orders need 128 MB of memory, whatever their prices. The server's limit is `STET_MEMORY`, as in `STET_MEMORY=128M`, or else the container's or the machine's. With less, down to 32M, it keeps running, and an add or a modify that it has no room for gets status 8. Cancels, trades, clears and clients' commands still work. A clear gives the book's memory back at once, but after cancels most of it is only freed by a restart. It loads a saved book even if that's over `STET_MEMORY`, so a container needs room for the whole of it.
 
@@ -225,7 +225,7 @@ These are proved too.
 
 - **The feed's format.** Decoding an encoded message gives back the same message, and exactly the layouts above are accepted. Splitting a connection's bytes into messages loses, invents and reorders none.
 - **A client's lines.** A request uses up just its own line. What its words mean is only tested.
-- **Saving.** Each of these reads back exactly as it was written: the book's orders, the windows, the weights with their counts and settings, one day's score, the waiting predictions, and a logged message or command. The orders are saved in parts, and however they're divided, loading each part in turn adds just its orders. Dividing them, and saving everything together with the sequence number and the list of days, are only tested.
+- **Saving.** Each of these reads back exactly as it was written: the book's orders, the windows, the weights with their counts and settings, one day's score, the waiting predictions, and a logged message or command. The orders are saved in parts, and however they're divided, loading each part in turn adds just its orders. Dividing them, and putting everything in a snapshot's rows with the sequence number and the list of days, are only tested.
 - **Crashes.** No input can crash the code that decodes a message or a request, or that works out a report. Nor can it crash the code that applies a change, apart from adding to a window and training the model, which are tested with the largest values. This assumes that no 64-bit count overflows.
 
 ## What's checked at run time

@@ -41,3 +41,8 @@ pub Stored is state_machine.InRows {
     true
   }
 }
+
+// **Saving and loading** gives back any part of a book. The row around it is only tested.
+pub proof fn orders_read_back(orders: List<(OrderId, Order)>) {
+  claim bytes.try_decode<List<(OrderId, Order)>>(bytes.encode(orders)) == orders
+}
