@@ -1,4 +1,4 @@
-import ./plain_market { PlainBook, SmallEvent, add }
+import ./support/plain_market { PlainBook, SmallEvent, add }
 
 fn book_of(events: [Event]) -> Book {
   var book = Book.new()

@@ -6,7 +6,7 @@ import test_peers { Client, Step, with_peers }
 import server/fakes { FakeSignal }
 import ./event { Event, Message }
 import ./feed
-import ./plain_market { add }
+import ./support/plain_market { add }
 
 with fake_net, Env = FakeEnv.new(), Fs, Disk, FileInfo, FileControl = FakeDisk.new()
 

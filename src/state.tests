@@ -1,7 +1,7 @@
 import random
 import ./event { Event, Price, Side }
-import ./plain_market { PlainBook, add, plain_contribution, random_events }
-import ./plain_scores { PlainScores, expect_same_score }
+import ./support/plain_market { PlainBook, add, plain_contribution, random_events }
+import ./support/plain_scores { PlainScores, expect_same_score }
 
 // Gives the state an event as its next message, and returns true if it was accepted.
 fn State.accepts(edit self, event: Event) -> Bool {

@@ -2,12 +2,12 @@
 import bytes { Bytes }
 import server/scenarios { connect_to, kill, main_host, send_sigterm, start_command, write_bytes }
 import server/state_machine
-import ./event { Message, Order, OrderId }
-import ./feed
-import ./main
-import ./model { Model }
-import ./plain_market { random_events }
-import ./state { Command, OutOfSequence }
+import ../event { Message, Order, OrderId }
+import ../feed
+import ../main
+import ../model { Model }
+import ../support/plain_market { random_events }
+import ../state { Command, OutOfSequence }
 
 with scenarios
 

@@ -1,5 +1,5 @@
 // A slow, obvious scorekeeper to compare the real one with. It keeps every prediction.
-import ./score { ScoreReport, TallyReport }
+import ../score { ScoreReport, TallyReport }
 
 // A move in ticks, and the predictions that it answered.
 pub data PlainMove { change: F64, predictions: List<F64>, is_paused: Bool }

@@ -1,6 +1,6 @@
 // A slow, obvious market to compare the real one with, and small events that often collide.
 import random
-import ./event { Event, Order, OrderId, Price, Quantity, Rejection, Side }
+import ../event { Event, Order, OrderId, Price, Quantity, Rejection, Side }
 
 type Few = u8 where 1 <= it <= 6
 

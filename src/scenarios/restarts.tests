@@ -7,13 +7,13 @@ import server/scenarios {
   checkpoint, close, connect_to, kill, power_loss, program_is_running, send_sigterm, set_disk_fault,
   start, start_build, wait, write_bytes, write_bytes_until,
 }
-import ./client
-import ./event { Event, Message }
-import ./feed
-import ./main
-import ./plain_market { SmallEvent, add, random_events }
-import ./score { Days }
-import ./state { Command, Query, State }
+import ../client
+import ../event { Event, Message }
+import ../feed
+import ../main
+import ../support/plain_market { SmallEvent, add, random_events }
+import ../score { Days }
+import ../state { Command, Query, State }
 
 with scenarios
 

@@ -3,13 +3,13 @@ import json
 import server/scenarios {
   connect_to, kill, power_loss, send_sigterm, start, write_bytes, write_bytes_until,
 }
-import ./event { Event, Message }
-import ./feed
-import ./main
-import ./plain_market { add }
-import ./plain_scores { expect_same_score, expect_same_tally }
-import ./score { ScoreReport, TallyReport }
-import ./state { ModelReport, Report }
+import ../event { Event, Message }
+import ../feed
+import ../main
+import ../support/plain_market { add }
+import ../support/plain_scores { expect_same_score, expect_same_tally }
+import ../score { ScoreReport, TallyReport }
+import ../state { ModelReport, Report }
 
 with scenarios
 

@@ -1,10 +1,10 @@
 // The real main opens data that an earlier build saved.
 import codec
 import server/scenarios { connect_to, main_host, start, write_bytes }
-import ./event { Event, Message }
-import ./feed
-import ./main
-import ./plain_market { add }
+import ../event { Event, Message }
+import ../feed
+import ../main
+import ../support/plain_market { add }
 
 with scenarios
 
