@@ -4,8 +4,9 @@ import json
 import system { FakeDisk, FakeEnv, FakeLog }
 import test_peers { Client, Step, with_peers }
 import server/fakes { FakeSignal }
-import ./event { Event, Message }
+import ./event { Event }
 import ./feed
+import ./support/messages { Ack, ack_size, decode_acks, frame, frames }
 import ./support/plain_market { add }
 
 with fake_net, Env = FakeEnv.new(), Fs, Disk, FileInfo, FileControl = FakeDisk.new()
@@ -33,9 +34,9 @@ data Heard { bytes: List<u8> = [], closed_at: Duration? = none }
 
 fn Heard.was_closed(self) -> Bool { @closed_at is not none }
 
-// Returns the status and the number in each acknowledgment.
-fn Heard.acks(self) -> List<(Int, Int)> {
-  @bytes.chunks(9).map(ack => (Int(ack[0]), Int(ack.be64(1) else panic("half an ack"))))
+fn Heard.acks(self) -> List<Ack> {
+  expect @bytes.size % ack_size == 0
+  decode_acks(@bytes)
 }
 
 fn Heard.lines(self) -> List<Text> { @bytes.utf8_lossy().lines().map(line => copy line) }
@@ -60,12 +61,6 @@ fn peer(name: Str, port: Int, at_ms: Int, steps: [Step]) -> Client {
 
 fn send(bytes: [u8]) -> Step { Step { after_ms: 10, action: :send(bytes) } }
 
-fn frame(sequence: u64, event: Event) -> List<u8> { feed.encode(Message { sequence, event }) }
-
-fn frames(events: [Event]) -> List<u8> {
-  List.filled_by(events.size, i => frame(u64(i + 1), events[i])).join([])
-}
-
 // A client that reads the book once the other peers are done.
 fn reader() -> Client { peer("reader", client_port, 20_000, [send("book\n")]) }
 
@@ -86,7 +81,17 @@ test "each rejection has its own status, and leaves the book as it was" {
     :trade(2, 3),
   ]
   heard = play([peer("feed", feed_port, 100, [send(frames(events))]), reader()])
-  expect heard[0].acks() == [(0, 1), (0, 2), (1, 3), (1, 4), (1, 5), (2, 6), (3, 7), (4, 8), (0, 9)]
+  expect heard[0].acks() == [
+    Ack(:accepted, 1),
+    Ack(:accepted, 2),
+    Ack(:would_cross, 3),
+    Ack(:would_cross, 4),
+    Ack(:would_cross, 5),
+    Ack(:unknown_order, 6),
+    Ack(:duplicate_order, 7),
+    Ack(:overfill, 8),
+    Ack(:accepted, 9),
+  ]
   expect not heard[0].was_closed()
   expect heard[1].lines() == [
     `{"type":"book","sequence":9,"bids":[{"price":99,"quantity":5}],"asks":[{"price":101,"quantity":4}]}`,
@@ -96,14 +101,15 @@ test "each rejection has its own status, and leaves the book as it was" {
 test "a message may arrive a byte at a time" {
   steps = frames([add(1, :bid, 99, 5)]).map(byte => send([byte]))
   heard = play([peer("feed", feed_port, 100, steps), reader()])
-  expect heard[0].acks() == [(0, 1)] and heard[1].lines() == [one_bid]
+  expect heard[0].acks() == [Ack(:accepted, 1)] and heard[1].lines() == [one_bid]
 }
 
 test "a duplicate or a gap changes nothing, and says where to resume" {
   steps =
     [1, 1, 3, 0, u64.max_value()].map(sequence => send(frame(sequence, add(sequence, :bid, 99, 5))))
   heard = play([peer("feed", feed_port, 100, steps), reader()])
-  expect heard[0].acks() == [(0, 1), (6, 1), (7, 1), (6, 1), (7, 1)]
+  expect heard[0].acks()
+    == [Ack(:accepted, 1), Ack(:duplicate, 1), Ack(:gap, 1), Ack(:duplicate, 1), Ack(:gap, 1)]
   expect heard[1].lines() == [one_bid]
 }
 
@@ -115,7 +121,7 @@ test "a malformed message closes the feed, after the messages before it are ackn
   bad[at] = byte
   input = frame(1, add(1, :bid, 99, 5)) + bad + frame(2, :cancel(1))
   heard = play([peer("feed", feed_port, 100, [send(input)]), reader()])
-  expect heard[0].acks() == [(0, 1), (9, 0)] and heard[0].was_closed()
+  expect heard[0].acks() == [Ack(:accepted, 1), Ack(:malformed, 0)] and heard[0].was_closed()
   expect heard[1].lines() == [one_bid]
 }
 
@@ -126,7 +132,7 @@ test "a feed that's behind with its reading, and still sending, hears of a malfo
     Step { after_ms: 3000, action: :send(frame(5001, :cancel(1))) },
   ]
   acks = play([peer("feed", feed_port, 100, steps)])[0].acks()
-  expect acks.size == 5001 and acks.last() == (9, 0)
+  expect acks.size == 5001 and acks.last() == Ack(:malformed, 0)
 }
 
 type Count = Int where 0 <= it <= 200
@@ -171,7 +177,7 @@ test "a message that's cut off isn't applied" {
   input = frames([add(1, :bid, 99, 5), :cancel(1)])
   steps = [send(input[..input.size - each(1..17)]), Step { action: :shutdown }]
   heard = play([peer("feed", feed_port, 100, steps), reader()])
-  expect heard[0].acks() == [(0, 1), (9, 0)] and heard[0].was_closed()
+  expect heard[0].acks() == [Ack(:accepted, 1), Ack(:malformed, 0)] and heard[0].was_closed()
   expect heard[1].lines() == [one_bid]
 }
 
@@ -248,8 +254,7 @@ test "during a pause, the prediction follows the book with the weights that it h
   expect (late.at("next_change").float() - 0.01 * (1.0 + 10.0 / 16.0)).abs() < 1e-15
 }
 
-// The mid price is 100 after these.
-fn opening() -> List<Event> { [add(1, :bid, 99, 5), add(2, :ask, 101, 5)] }
+fn quotes_around_100() -> List<Event> { [add(1, :bid, 99, 5), add(2, :ask, 101, 5)] }
 
 // Sends the events, which must all be accepted, and returns the replies to the requests after them.
 fn replies_after(events: [Event], requests: Str) -> List<Text> {
@@ -257,7 +262,7 @@ fn replies_after(events: [Event], requests: Str) -> List<Text> {
     peer("feed", feed_port, 100, [send(frames(events))]),
     peer("client", client_port, 1000, [send(requests)]),
   ])
-  expect heard[0].acks() == List.filled_by(events.size, i => (0, i + 1))
+  expect heard[0].acks() == List.filled_by(events.size, i => Ack(:accepted, i + 1))
   heard[1].lines()
 }
 
@@ -271,7 +276,7 @@ fn imbalances(sequence: Int, events: Int, imbalance: Int) -> Text {
 }
 
 test "a move to a stub quote enters the book and the windows, and isn't learned" {
-  events = opening() + [add(3, :ask, 20_000_101, 5), :cancel(2)]
+  events = quotes_around_100() + [add(3, :ask, 20_000_101, 5), :cancel(2)]
   replies = replies_after(events, "model\nimbalances\nbook\n")
   expect replies[0].contains(`"weights":{"bias":0,"windows":[0,0,0]}`)
   expect replies[0].contains(`"move_limit":50,"moves_learned":0,"moves_skipped":1,`)
@@ -284,15 +289,15 @@ test "a move of exactly the limit is learned in full, and half a tick more is sk
   skipped = `"moves_learned":0,"moves_skipped":1,"weights":{"bias":0,"windows":[0,0,0]}}`
   fall = [add(1, :bid, 1000, 5), add(2, :ask, 1002, 5), add(3, :bid, 899, 5), :cancel(1)]
   (events, ending) = each<(List<Event>, Str)>(
-    (opening() + [add(3, :ask, 201, 5), :cancel(2)], learned),
-    (opening() + [add(3, :ask, 202, 5), :cancel(2)], skipped),
+    (quotes_around_100() + [add(3, :ask, 201, 5), :cancel(2)], learned),
+    (quotes_around_100() + [add(3, :ask, 202, 5), :cancel(2)], skipped),
     (fall, skipped),
   )
   expect replies_after(events, "model\n")[0].ends_with(ending)
 }
 
 test "a freak move during a pause is neither learned nor skipped" {
-  events = opening() + [add(3, :ask, 20_000_101, 5), :cancel(2)]
+  events = quotes_around_100() + [add(3, :ask, 20_000_101, 5), :cancel(2)]
   heard = play([
     peer("feed", feed_port, 500, [send(frames(events))]),
     peer("early", client_port, 100, [send("pause\n")]),
@@ -305,7 +310,7 @@ test "a freak move during a pause is neither learned nor skipped" {
 }
 
 test "the predictions that were waiting for a skipped move are never trained on" {
-  events = opening() + [add(3, :ask, 301, 5), :cancel(2), add(4, :bid, 101, 5)]
+  events = quotes_around_100() + [add(3, :ask, 301, 5), :cancel(2), add(4, :bid, 101, 5)]
   reply = json.parse(replies_after(events, "model\n")[0])
   expect reply.at("moves_learned").int() == 1 and reply.at("moves_skipped").int() == 1
   expect reply.at("weights").at("bias").float() == 0.01
@@ -315,7 +320,7 @@ test "the predictions that were waiting for a skipped move are never trained on"
 }
 
 test "a clear empties the book and the windows" {
-  first_day = opening() + [add(3, :bid, 99, 10), add(4, :bid, 98, 1), :clear]
+  first_day = quotes_around_100() + [add(3, :bid, 99, 10), add(4, :bid, 98, 1), :clear]
   expect replies_after(first_day, "book\nimbalances\nprediction\n") == [
     `{"type":"book","sequence":5,"bids":[],"asks":[]}`,
     imbalances(5, 0, 0),
@@ -325,11 +330,12 @@ test "a clear empties the book and the windows" {
 
 test "a clear is accepted on an empty book, and may arrive a byte at a time" {
   steps = frames([:clear, :clear]).map(byte => send([byte]))
-  expect play([peer("feed", feed_port, 100, steps)])[0].acks() == [(0, 1), (0, 2)]
+  expect play([peer("feed", feed_port, 100, steps)])[0].acks()
+    == [Ack(:accepted, 1), Ack(:accepted, 2)]
 }
 
 test "the day after a clear can use the same ids, and learns nothing from the day before" {
-  first_day = opening() + [add(3, :bid, 99, 10), add(4, :bid, 98, 1), :clear]
+  first_day = quotes_around_100() + [add(3, :bid, 99, 10), add(4, :bid, 98, 1), :clear]
   second_day = [add(1, :bid, 200, 5), add(2, :ask, 204, 5), add(3, :bid, 202, 5)]
   replies = replies_after(first_day + second_day, "imbalances\nmodel\n")
   expect replies[0] == imbalances(8, 3, 5)
@@ -352,7 +358,7 @@ test "a client that stops reading is held back, holds nobody up, and loses no re
       Step { after_ms: 10_000, action: :limit_reads(1 << 20, 1) },
     ]),
   ])
-  expect heard[0].acks().last() == (0, 2001)
+  expect heard[0].acks().last() == Ack(:accepted, 2001)
 
   // Its last requests waited until it read again, which was after the feed's last event.
   sequences = heard[1].lines().map(line => json.parse(line).at("sequence").int())
@@ -376,7 +382,7 @@ fn crowd(port: Int, size: Size) -> List<Client> {
 test "a crowd of clients doesn't shut the feed out" {
   the_feed = peer("feed", feed_port, 1000, [send(frames([add(1, :bid, 99, 5)]))])
   heard = play([the_feed] + crowd(client_port, 450))
-  expect heard[0].acks() == [(0, 1)]
+  expect heard[0].acks() == [Ack(:accepted, 1)]
   expect heard.count(peer => not peer.was_closed()) == 1 + max_sessions_per_port
 }
 
@@ -480,7 +486,7 @@ test "a shutdown acknowledges all that's saved to a feed that's behind with its 
     state.run_engine("data", () => {
       :model(saved) = state_machine.look_up(Engine, :model).value else panic("wrong report")
       expect 100_000 < saved.sequence < 200_000
-      expect heard.acks() == List.filled_by(Int(saved.sequence), i => (2, i + 1))
+      expect heard.acks() == List.filled_by(Int(saved.sequence), i => Ack(:unknown_order, i + 1))
     })
   }
 }

@@ -2,10 +2,10 @@
 import bytes { Bytes }
 import server/scenarios { connect_to, kill, main_host, send_sigterm, start_command, write_bytes }
 import server/state_machine
-import ../event { Message, Order, OrderId }
-import ../feed
+import ../event { Order, OrderId }
 import ../main
 import ../model { Model }
+import ../support/messages { frame }
 import ../support/plain_market { random_events }
 import ../state { Command, OutOfSequence }
 
@@ -32,9 +32,7 @@ fn flip_a_saved_bit() {
 test "a damaged snapshot or log stops the server with code 4, and is left as it was" {
   scenarios.run(main.main, settings: ["--feed-port", "7001", "--client-port", "8090"], () => {
     connect_to("feed", 7001)
-    for i, event in random_events(1, 50) {
-      _ = write_bytes("feed", feed.encode(Message { sequence: u64(i + 1), event }), 1s)
-    }
+    for i, event in random_events(1, 50) { _ = write_bytes("feed", frame(u64(i + 1), event), 1s) }
 
     // A clean stop leaves a snapshot, and a kill leaves the events in the log.
     if each(true, false) { send_sigterm() } else { kill() }

@@ -9,20 +9,13 @@ import server/scenarios {
 }
 import ../client
 import ../event { Event, Message }
-import ../feed
 import ../main
+import ../support/messages { Ack, ack_size, decode_acks, frames, numbered, opening }
 import ../support/plain_market { SmallEvent, add, random_events }
 import ../score { Days }
 import ../state { Command, Query, State }
 
 with scenarios
-
-const accepted = 0
-const duplicate = 6
-const gap = 7
-const unavailable = 8
-
-data Ack { status: Int, last_saved: Int }
 
 fn with_server(scenario: fn()) {
   scenarios.run(main.main, settings: ["--feed-port", "7001", "--client-port", "8090"], scenario)
@@ -30,16 +23,12 @@ fn with_server(scenario: fn()) {
 
 // Sends `events[from..to]` on a new connection, and returns the acknowledgments that arrive.
 fn replay(events: [Event], from: Int, to: Int, connection: Str = "feed") -> List<Ack> {
-  var frames = List<u8>()
-  for i in from..to {
-    frames.extend(feed.encode(Message { sequence: u64(i + 1), event: events[i] }))
-  }
-
   connect_to(connection, 7001)
-  reply = write_bytes_until(connection, frames, 60s, reply => reply.bytes().size == 9 * (to - from))
-  reply.bytes()
-    .chunks(9)
-    .filter_map(ack => Ack { status: ack[0], last_saved: Int(try ack.be64(1)) })
+  reply = write_bytes_until(connection, frames(events[from..to], u64(from + 1)), 60s, reply => {
+    reply.bytes().size == ack_size * (to - from)
+  })
+
+  decode_acks(reply.bytes())
 }
 
 fn ask(requests: Str) -> Text {
@@ -53,7 +42,7 @@ fn reports() -> Text {
 }
 
 fn feed_commands(events: [Event]) -> List<Command> {
-  List.filled_by(events.size, i => Command.feed(Message { sequence: u64(i + 1), event: events[i] }))
+  numbered(events).map(message => Command.feed(message))
 }
 
 fn expected_reports(events: [Event]) -> Text { reports_after(feed_commands(events)) }
@@ -178,12 +167,12 @@ test "a clear that's out of sequence does nothing, and one during a pause surviv
   with_server(() => {
     _ = replay(events, 0, 8)
     before = reports()
-    expect replay(events, 4, 5) == [Ack { status: duplicate, last_saved: 8 }]
-    expect replay(events, 9, 10) == [Ack { status: gap, last_saved: 8 }]
+    expect replay(events, 4, 5) == [Ack(:duplicate, 8)]
+    expect replay(events, 9, 10) == [Ack(:gap, 8)]
     expect reports() == before and before.count(`"quantity":5`) == 3
 
     _ = ask("pause\n")
-    expect replay(events, 8, 10) == [9, 10].map(last_saved => Ack { status: accepted, last_saved })
+    expect replay(events, 8, 10) == [Ack(:accepted, 9), Ack(:accepted, 10)]
     restart(each(Stop.all))
     replies = reports().lines().map(line => copy line)
     expect replies[0] == `{"type":"book","sequence":10,"bids":[],"asks":[]}`
@@ -229,7 +218,7 @@ test "whatever fails, an acknowledged carry setting is kept, and no clear is fou
     acknowledged = simulate(() => {
       if not ask("carry off\n").contains(`"carries_weights":false`) { return 0 }
       restart(:sigterm)
-      if replay(events, 40, 41) != [Ack { status: accepted, last_saved: 41 }] { return 1 }
+      if replay(events, 40, 41) != [Ack(:accepted, 41)] { return 1 }
       if ask("carry on\n").contains(`"carries_weights":true`) { 3 } else { 2 }
     })
 
@@ -270,12 +259,12 @@ test "an event that can't be saved isn't acknowledged, and no later one gets ahe
   with_server(() => {
     _ = replay(events, 0, 20)
     set_disk_fault(:full)
-    expect replay(events, 20, 21) == [Ack { status: unavailable, last_saved: 0 }]
+    expect replay(events, 20, 21) == [Ack(:unavailable, 0)]
     expect reports() == expected_reports(events[..20])
 
     set_disk_fault(:ok)
     wait(5s)
-    expect replay(events, 21, 22) == [Ack { status: gap, last_saved: 20 }]
+    expect replay(events, 21, 22) == [Ack(:gap, 20)]
     _ = replay(events, 20, 40)
     expect reports() == expected_reports(events)
   })
@@ -286,9 +275,9 @@ test "a feed can find out where to resume while the disk is full, since that sav
   with_server(() => {
     _ = replay(events, 0, 20)
     set_disk_fault(:full)
-    expect replay(events, 0, 1) == [Ack { status: duplicate, last_saved: 20 }]
-    expect replay(events, 30, 31) == [Ack { status: gap, last_saved: 20 }]
-    expect replay(events, 20, 21) == [Ack { status: unavailable, last_saved: 0 }]
+    expect replay(events, 0, 1) == [Ack(:duplicate, 20)]
+    expect replay(events, 30, 31) == [Ack(:gap, 20)]
+    expect replay(events, 20, 21) == [Ack(:unavailable, 0)]
   })
 }
 
@@ -327,8 +316,8 @@ test "a shortage of memory refuses only adds and modifies, and the rest work as 
 
       if command is :feed(message) {
         ack = replay(events + [message.event], events.size, events.size + 1)[0]
-        expect (ack.status == unavailable) == (message.event is :add(_, _) | :modify(_, _, _))
-        if ack.status == unavailable { continue }
+        expect (ack.status == :unavailable) == (message.event is :add(_, _) | :modify(_, _, _))
+        if ack.status == :unavailable { continue }
         events.push(message.event)
       } else {
         expect ask("{request}\n").starts_with(`{"type":"model"`)
@@ -344,9 +333,8 @@ test "a shortage of memory refuses only adds and modifies, and the rest work as 
 }
 
 test "a stop that can't save exits with 1 and says what to do, and doing that works" {
-  opening = [add(1, :bid, 100, 5), add(2, :ask, 200, 5), add(3, :bid, 90, 1), add(4, :bid, 120, 5)]
   with_server(() => {
-    _ = replay(opening, 0, 4)
+    _ = replay(opening(), 0, 4)
     since = checkpoint()
     set_disk_fault(each(:full, :error))
     send_sigterm()
@@ -360,7 +348,7 @@ test "a stop that can't save exits with 1 and says what to do, and doing that wo
     expect since.exit_codes() == [1, 0]
 
     start_build(1, [])
-    expect reports() == expected_reports(opening)
+    expect reports() == expected_reports(opening())
   })
 }
 
@@ -369,7 +357,7 @@ test "a stop saves, and exits with 0, as soon as a disk that was failing works a
   with_server(() => {
     _ = replay(events, 0, 20)
     set_disk_fault(each(:full, :error))
-    expect replay(events, 20, 21) == [Ack { status: unavailable, last_saved: 0 }]
+    expect replay(events, 20, 21) == [Ack(:unavailable, 0)]
     set_disk_fault(:ok)
     since = checkpoint()
     send_sigterm()
@@ -440,7 +428,7 @@ test "when several feeds send the same events while a client reads, each is hand
     })
 
     acks = replies.join([])
-    handled = acks.filter(ack => ack.status != duplicate).map(ack => ack.last_saved)
+    handled = acks.filter(ack => ack.status != :duplicate).map(ack => ack.last_saved)
     expect acks.size == 120 and handled.sorted() == List.filled_by(40, i => i + 1)
     expect expected_reports(events[..json.parse(seen).at("sequence").int()]).ends_with(seen)
     expect reports() == expected_reports(events)

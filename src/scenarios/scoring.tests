@@ -3,9 +3,9 @@ import json
 import server/scenarios {
   connect_to, kill, power_loss, send_sigterm, start, write_bytes, write_bytes_until,
 }
-import ../event { Event, Message }
-import ../feed
+import ../event { Event }
 import ../main
+import ../support/messages { Status, ack_size, decode_acks, frames, opening }
 import ../support/plain_market { add }
 import ../support/plain_scores { expect_same_score, expect_same_tally }
 import ../score { ScoreReport, TallyReport }
@@ -18,20 +18,17 @@ fn with_server(scenario: fn()) {
 }
 
 // Numbers the events from `first`, sends them, and returns the status of each.
-fn statuses(first: Int, events: [Event]) -> List<u8> {
-  frames = List.filled_by(events.size, i => feed.encode(Message {
-    sequence: u64(first + i),
-    event: events[i],
-  }))
-
+fn statuses(first: u64, events: [Event]) -> List<Status> {
   connect_to("feed", 7001)
-  acks =
-    write_bytes_until("feed", frames.join([]), 60s, acks => acks.bytes().size == 9 * events.size)
-  acks.bytes().chunks(9).map(ack => ack[0])
+  reply = write_bytes_until("feed", frames(events, first), 60s, reply => {
+    reply.bytes().size == ack_size * events.size
+  })
+
+  decode_acks(reply.bytes()).map(ack => ack.status)
 }
 
-fn send(first: Int, events: [Event]) {
-  expect statuses(first, events) == List.filled(events.size, u8(0))
+fn send(first: u64, events: [Event]) {
+  expect statuses(first, events) == List.filled(events.size, Status.accepted)
 }
 
 // The connection stays open from one request to the next.
@@ -54,11 +51,6 @@ fn restart(stop: Stop) {
 
   start([])
   connect_to("client", 8090)
-}
-
-// The last two events each make a prediction of 0, and the last is a move of 10.
-fn opening() -> List<Event> {
-  [add(1, :bid, 100, 5), add(2, :ask, 200, 5), add(3, :bid, 90, 1), add(4, :bid, 120, 5)]
 }
 
 const empty = TallyReport {
@@ -165,7 +157,7 @@ test "a prediction's tally goes by whether training is on at its move, even afte
 test "a reset, a freak move during a pause and an emptied side each drop the waiting predictions" {
   with_server(() => {
     send(1, opening())
-    for status in [u8(1), 6] {  // It's rejected, and then it's a duplicate.
+    for status in [Status.would_cross, :duplicate] {
       expect statuses(5, [add(5, :bid, 200, 1)]) == [status]
       expect ask_score().waiting == 0
     }
@@ -336,7 +328,7 @@ test "only a clear that's in sequence zeroes the weights and the counts, and it 
   with_server(() => {
     _ = ask("limit 20\ncarry off")
     send(1, opening() + [add(5, :bid, 180, 5)])
-    expect statuses(5, [:clear]) == [6] and statuses(7, [:clear]) == [7]
+    expect statuses(5, [:clear]) == [:duplicate] and statuses(7, [:clear]) == [:gap]
     expect bias() == 0.1 and ask_model() is ModelReport { moves_learned: 1, moves_skipped: 1, .. }
 
     send(6, [:clear])

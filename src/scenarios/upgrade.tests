@@ -1,9 +1,9 @@
 // The real main opens data that an earlier build saved.
 import codec
 import server/scenarios { connect_to, main_host, start, write_bytes }
-import ../event { Event, Message }
-import ../feed
+import ../event { Event }
 import ../main
+import ../support/messages { frame, frames }
 import ../support/plain_market { add }
 
 with scenarios
@@ -100,9 +100,7 @@ test "data from before the move limit opens as it was, with a limit of 50 and no
     // The next move trains on the prediction that was waiting too.
     _ = ask("resume")
     connect_to("feed", 7001)
-    for i, event in [:cancel(1), add(5, :ask, 102, 1), :cancel(2)] {
-      _ = write_bytes("feed", feed.encode(Message { sequence: u64(5 + i), event }), 1s)
-    }
+    _ = write_bytes("feed", frames([:cancel(1), add(5, :ask, 102, 1), :cancel(2)], 5), 1s)
 
     expect ask("model").ends_with(
       `"weights":{"bias":0.009922232142857142,"windows":[`
@@ -117,7 +115,7 @@ test "data from before the move limit opens as it was, with a limit of 50 and no
 
 fn send_fourth(event: Event) {
   connect_to("feed", 7001)
-  _ = write_bytes("feed", feed.encode(Message { sequence: 4, event }), 1s)
+  _ = write_bytes("feed", frame(4, event), 1s)
 }
 
 test "data from before the scores opens on day 1, and its waiting prediction is in no score" {
