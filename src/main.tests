@@ -1,16 +1,8 @@
 // These tests run the real main on a simulated network, disk and clock.
-import server/scenarios { checkpoint, power_loss, run_command, send_sigterm, start, write_bytes }
+import server/scenarios { checkpoint, run_command, send_sigterm, start }
+import ./support/driver { ask, ask_on, expect_bad_request, port_options, restart, with_server }
 
 with scenarios
-
-fn with_server(scenario: fn()) {
-  scenarios.run(main, settings: ["--feed-port", "7001", "--client-port", "8090"], scenario)
-}
-
-// Sends a request on the named connection, which stays open, and returns the reply.
-fn ask(connection: Str, request: Str) -> Text {
-  write_bytes(connection, "{request}\n", 10s).bytes().utf8_lossy().trim_end()
-}
 
 fn untrained(is_training: Bool) -> Text {
   `{"type":"model","sequence":0,"is_training":`
@@ -21,26 +13,25 @@ fn untrained(is_training: Bool) -> Text {
 
 test "a pause survives a power failure" {
   with_server(() => {
-    expect ask("before", "model") == untrained(true)
-    expect ask("before", "pause") == untrained(false)
+    expect ask("model") == untrained(true)
+    expect ask("pause") == untrained(false)
 
-    power_loss()
-    start([])
-    expect ask("after", "model") == untrained(false)
-    expect ask("after", "resume") == untrained(true)
+    restart(:power_loss)
+    expect ask("model") == untrained(false)
+    expect ask("resume") == untrained(true)
   })
 }
 
 test "a second pause or resume changes nothing" {
   with_server(() => {
-    for _ in 0..2 { expect ask("client", "pause") == untrained(false) }
-    for _ in 0..2 { expect ask("client", "resume") == untrained(true) }
+    for _ in 0..2 { expect ask_on("client", "pause") == untrained(false) }
+    for _ in 0..2 { expect ask_on("client", "resume") == untrained(true) }
   })
 }
 
 test "requests that are sent together are answered in order" {
   with_server(() => {
-    replies = ask("client", "pause\r\nresume\nmodel")
+    replies = ask_on("client", "pause\r\nresume\nmodel")
     expect replies == [false, true, true].map(untrained).join("\n")
   })
 }
@@ -48,50 +39,47 @@ test "requests that are sent together are answered in order" {
 test "a line that isn't a request closes the connection, and the lines after it aren't run" {
   with_server(() => {
     for line in ["POST / HTTP/1.1", "", "pause now", "book 0", "book 10001", "pause".pad_end(257)] {
-      reply = write_bytes("stranger {line.trim()}", "{line}\npause\n", 1s)
-      expect reply.bytes() == "\{\"error\":\"bad_request\"}\n"
-      expect reply.is_closed()
+      expect_bad_request("{line}\npause")
     }
 
-    expect ask("client", "model").contains(`"is_training":true`)
+    expect ask_on("client", "model").contains(`"is_training":true`)
   })
 }
 
 test "a limit is a number from 1 to 4,294,967,295, and any other form leaves it alone" {
   with_server(() => {
-    _ = ask("client", "pause")
+    _ = ask_on("client", "pause")
     largest = untrained(false).replace(`"move_limit":50`, `"move_limit":4294967295`)
-    expect ask("client", " limit  050 ") == untrained(false)
-    expect ask("client", "limit 4294967295") == largest
+    expect ask_on("client", " limit  050 ") == untrained(false)
+    expect ask_on("client", "limit 4294967295") == largest
 
     for number in ["", " 0", " 1.5", " -1", " +1", " 4294967296", " 1 2", " " + "9".repeat(30)] {
-      expect ask("stranger{number}", "limit{number}") == `{"error":"bad_request"}`
+      expect_bad_request("limit{number}")
     }
 
-    expect ask("client", "model") == largest
+    expect ask_on("client", "model") == largest
   })
 }
 
 test "carrying is on until a client turns it off, and any other form of the request is refused" {
   off = untrained(true).replace(`"carries_weights":true`, `"carries_weights":false`)
   with_server(() => {
-    expect ask("client", "model") == untrained(true)
-    for _ in 0..2 { expect ask("client", "carry off") == off }
-    for _ in 0..2 { expect ask("client", "carry on") == untrained(true) }
+    expect ask_on("client", "model") == untrained(true)
+    for _ in 0..2 { expect ask_on("client", "carry off") == off }
+    for _ in 0..2 { expect ask_on("client", "carry on") == untrained(true) }
 
-    before = ask("client", each("carry on", "carry off"))
+    before = ask_on("client", each("carry on", "carry off"))
     for rest in ["", " 0", " 1", " off now", " on off", " OFF", " false", "off"] {
-      reply = write_bytes("stranger{rest}", "carry{rest}\n", 1s)
-      expect reply.bytes() == "\{\"error\":\"bad_request\"}\n" and reply.is_closed()
+      expect_bad_request("carry{rest}")
     }
 
-    expect ask("client", "model") == before
+    expect ask_on("client", "model") == before
   })
 }
 
 test "a shutdown doesn't wait long for an idle client" {
   with_server(() => {
-    _ = ask("client", "model")
+    _ = ask_on("client", "model")
     since = checkpoint()
     send_sigterm()
     expect since.exit_codes() == [0]
@@ -101,11 +89,11 @@ test "a shutdown doesn't wait long for an idle client" {
 
 test "each data folder has its own state" {
   with_server(() => {
-    _ = ask("default", "pause")
-    start(["--feed-port", "7001", "--client-port", "8090", "--data", "other"])
-    expect ask("other", "model") == untrained(true)
-    start(["--feed-port", "7001", "--client-port", "8090", "--data", "data"])
-    expect ask("named", "model") == untrained(false)
+    _ = ask("pause")
+    start("{port_options} --data other".words().map(word => copy word))
+    expect ask("model") == untrained(true)
+    start("{port_options} --data data".words().map(word => copy word))
+    expect ask("model") == untrained(false)
   })
 }
 

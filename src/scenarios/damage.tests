@@ -1,20 +1,17 @@
 // These tests start the real main on data that's damaged, or that breaks a rule.
 import bytes { Bytes }
-import server/scenarios { connect_to, kill, main_host, send_sigterm, start_command, write_bytes }
+import server/scenarios { kill, main_host, send_sigterm, start_command }
 import server/state_machine
 import ../event { Order, OrderId }
-import ../main
 import ../model { Model }
-import ../support/messages { frame }
+import ../support/driver { ask, port_options, replay, with_server, with_stopped_server }
 import ../support/plain_market { random_events }
 import ../state { Command, OutOfSequence }
 
 with scenarios
 
 // Starts the server, and returns its exit code, or none if it keeps running.
-fn try_to_start() -> Int? {
-  start_command("--feed-port 7001 --client-port 8090").wait_for_exit(30s)
-}
+fn try_to_start() -> Int? { start_command(port_options).wait_for_exit(30s) }
 
 fn saved_files() -> Map<Text, List<u8>> { main_host().edit_disk(disk => copy disk.files) }
 
@@ -30,9 +27,9 @@ fn flip_a_saved_bit() {
 }
 
 test "a damaged snapshot or log stops the server with code 4, and is left as it was" {
-  scenarios.run(main.main, settings: ["--feed-port", "7001", "--client-port", "8090"], () => {
-    connect_to("feed", 7001)
-    for i, event in random_events(1, 50) { _ = write_bytes("feed", frame(u64(i + 1), event), 1s) }
+  with_server(() => {
+    // One at a time, so that the log has many writes.
+    for i, event in random_events(1, 50) { _ = replay(i + 1, [event]) }
 
     // A clean stop leaves a snapshot, and a kill leaves the events in the log.
     if each(true, false) { send_sigterm() } else { kill() }
@@ -158,7 +155,7 @@ test "a snapshot that has good checksums and breaks a rule stops the server with
     some(:extra_rises) => saved.scoreboard.waiting.rises = 2
   }
 
-  scenarios.run(main.main, autostart: false, () => {
+  with_stopped_server(() => {
     is_killed = each(false, true)
     save_unchecked(saved, each(Layout.all), is_killed)
     if flaw is not none {
@@ -171,7 +168,7 @@ test "a snapshot that has good checksums and breaks a rule stops the server with
     }
 
     expect try_to_start() is none
-    expect write_bytes("client", "imbalances\n", 1s).contains(`"events":2,"imbalance":-2`)
-    expect write_bytes("client", "score\n", 1s).contains(`"waiting":1}`)
+    expect ask("imbalances").contains(`"events":2,"imbalance":-2`)
+    expect ask("score").contains(`"waiting":1}`)
   })
 }

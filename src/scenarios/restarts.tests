@@ -4,41 +4,26 @@ import json
 import runtime
 import tasks
 import server/scenarios {
-  checkpoint, close, connect_to, kill, power_loss, program_is_running, send_sigterm, set_disk_fault,
-  start, start_build, wait, write_bytes, write_bytes_until,
+  checkpoint, kill, power_loss, send_sigterm, set_disk_fault, start, start_build, wait,
 }
 import ../client
 import ../event { Event, Message }
-import ../main
-import ../support/messages { Ack, ack_size, decode_acks, frames, numbered, opening }
+import ../support/driver { Stop, ask, replay, restart, with_server }
+import ../support/messages { Ack, numbered, opening }
 import ../support/plain_market { SmallEvent, add, random_events }
 import ../score { Days }
 import ../state { Command, Query, State }
 
 with scenarios
 
-fn with_server(scenario: fn()) {
-  scenarios.run(main.main, settings: ["--feed-port", "7001", "--client-port", "8090"], scenario)
-}
-
-// Sends `events[from..to]` on a new connection, and returns the acknowledgments that arrive.
-fn replay(events: [Event], from: Int, to: Int, connection: Str = "feed") -> List<Ack> {
-  connect_to(connection, 7001)
-  reply = write_bytes_until(connection, frames(events[from..to], u64(from + 1)), 60s, reply => {
-    reply.bytes().size == ack_size * (to - from)
-  })
-
-  decode_acks(reply.bytes())
-}
-
-fn ask(requests: Str) -> Text {
-  connect_to("client", 8090)
-  write_bytes("client", requests, 10s).bytes().utf8_lossy()
+// Sends `events[from..to]`, with the numbers that they have in the whole list.
+fn replay_part(events: [Event], from: Int, to: Int) -> List<Ack> {
+  replay(from + 1, events[from..to])
 }
 
 // JSON has every bit of a float, so equal reports mean equal weights and scores.
 fn reports() -> Text {
-  ask("book 100\nimbalances\nprediction\nscore\nscore 1\nscore 2\nmodel\n")
+  ask("book 100\nimbalances\nprediction\nscore\nscore 1\nscore 2\nmodel")
 }
 
 fn feed_commands(events: [Event]) -> List<Command> {
@@ -60,31 +45,19 @@ fn reports_after(commands: [Command]) -> Text {
     :score(Days { first: 2, last: 2 }),
     :model,
   ]
-  queries.flat_map(query => client.encode_report(state.look_up(query))).utf8_lossy()
+  queries.flat_map(query => client.encode_report(state.look_up(query))).utf8_lossy().trim_end()
 }
 
-fn last_saved() -> Int { json.parse(ask("model\n")).at("sequence").int() }
-
-type Stop = kill | power_loss | sigterm
-
-fn restart(stop: Stop) {
-  match stop {
-    :kill => kill()
-    :power_loss => power_loss()
-    :sigterm => send_sigterm()  // This one is followed by loading a snapshot.
-  }
-
-  start([])
-}
+fn last_saved() -> Int { json.parse(ask("model")).at("sequence").int() }
 
 test "a restart keeps everything, and training goes on as if there had been none" {
   events = random_events(1, 3000)
   with_server(() => {
-    expect replay(events, 0, 2500).last()?.last_saved == 2500
+    expect replay_part(events, 0, 2500).last()?.last_saved == 2500
     restart(each(Stop.all))
     expect reports() == expected_reports(events[..2500])
 
-    _ = replay(events, 2500, 3000)
+    _ = replay_part(events, 2500, 3000)
     restart(:power_loss)
     expect reports() == expected_reports(events)
     expect not reports().contains(`"moves_learned":0`)
@@ -94,14 +67,13 @@ test "a restart keeps everything, and training goes on as if there had been none
 test "a reset and a pause survive a restart" {
   events = random_events(2, 400)
   with_server(() => {
-    _ = replay(events, 0, 200)
-    _ = ask("pause\nreset\n")
+    _ = replay_part(events, 0, 200)
+    _ = ask("pause\nreset")
     restart(each(Stop.all))
-    _ = replay(events, 200, 400)
-    expect ask("model\n").ends_with(
+    _ = replay_part(events, 200, 400)
+    expect ask("model").ends_with(
       `"is_training":false,"carries_weights":true,"move_limit":50,`
         + `"moves_learned":0,"moves_skipped":0,"weights":{"bias":0,"windows":[0,0,0]}}`
-        + "\n"
     )
   })
 }
@@ -114,22 +86,21 @@ test "a move is judged by the limit at the time, which survives a reset and a re
     :cancel(2),
     add(4, :bid, 103, 5),
   ]
-  weights = `"weights":{"bias":1,"windows":[0,0,0]}}` + "\n"
+  weights = `"weights":{"bias":1,"windows":[0,0,0]}}`
   with_server(() => {
-    _ = replay(events, 0, 3)
-    _ = ask("limit 100\n")
-    _ = replay(events, 3, 4)
-    expect ask("limit 1\n").ends_with(`"moves_learned":1,"moves_skipped":0,` + weights)
+    _ = replay_part(events, 0, 3)
+    _ = ask("limit 100")
+    _ = replay_part(events, 3, 4)
+    expect ask("limit 1").ends_with(`"moves_learned":1,"moves_skipped":0,` + weights)
 
-    _ = replay(events, 4, 5)
+    _ = replay_part(events, 4, 5)
     restart(each(Stop.all))
-    expect ask("model\n").ends_with(`"move_limit":1,"moves_learned":1,"moves_skipped":1,` + weights)
+    expect ask("model").ends_with(`"move_limit":1,"moves_learned":1,"moves_skipped":1,` + weights)
 
-    _ = ask("reset\n")
+    _ = ask("reset")
     restart(:kill)
-    expect ask("model\n").ends_with(
+    expect ask("model").ends_with(
       `"move_limit":1,"moves_learned":0,"moves_skipped":0,"weights":{"bias":0,"windows":[0,0,0]}}`
-        + "\n"
     )
   })
 }
@@ -137,13 +108,13 @@ test "a move is judged by the limit at the time, which survives a reset and a re
 test "whatever fails, a limit that was acknowledged is kept" {
   with_server(() => {
     acknowledged = simulate(() => {
-      first = ask("limit 60\n")
+      first = ask("limit 60")
       restart(:sigterm)
-      first + ask("limit 70\n")
+      first + ask("limit 70")
     })
 
     restart(:power_loss)
-    kept = json.parse(ask("model\n")).at("move_limit").int()
+    kept = json.parse(ask("model")).at("move_limit").int()
     expect kept is 50 | 60 | 70
     for limit in [60, 70] {
       if acknowledged.contains("\"move_limit\":{limit}") { expect kept >= limit }
@@ -165,14 +136,14 @@ test "a clear that's out of sequence does nothing, and one during a pause surviv
     :clear,
   ]
   with_server(() => {
-    _ = replay(events, 0, 8)
+    _ = replay_part(events, 0, 8)
     before = reports()
-    expect replay(events, 4, 5) == [Ack(:duplicate, 8)]
-    expect replay(events, 9, 10) == [Ack(:gap, 8)]
+    expect replay_part(events, 4, 5) == [Ack(:duplicate, 8)]
+    expect replay_part(events, 9, 10) == [Ack(:gap, 8)]
     expect reports() == before and before.count(`"quantity":5`) == 3
 
-    _ = ask("pause\n")
-    expect replay(events, 8, 10) == [Ack(:accepted, 9), Ack(:accepted, 10)]
+    _ = ask("pause")
+    expect replay_part(events, 8, 10) == [Ack(:accepted, 9), Ack(:accepted, 10)]
     restart(each(Stop.all))
     replies = reports().lines().map(line => copy line)
     expect replies[0] == `{"type":"book","sequence":10,"bids":[],"asks":[]}`
@@ -188,11 +159,11 @@ test "whatever fails, a clear is wholly done or not done, and is kept if it was 
   days = [7, 8, 9].map(seed => random_events(u64(seed), 40))
   events = days[0] + [Event.clear] + days[1] + [Event.clear] + days[2]
   with_server(() => {
-    _ = replay(events, 0, 40)
+    _ = replay_part(events, 0, 40)
     acks = simulate(() => {
-      first = replay(events, 40, 41)
+      first = replay_part(events, 40, 41)
       restart(:sigterm)
-      first + replay(events, 41, 82)
+      first + replay_part(events, 41, 82)
     })
 
     restart(:power_loss)
@@ -201,8 +172,8 @@ test "whatever fails, a clear is wholly done or not done, and is kept if it was 
     expect reports() == expected_reports(events[..saved])
 
     // The clears that are sent again mustn't wipe out the days after them.
-    _ = replay(events, 0, events.size)
-    _ = replay(events, 0, 82)
+    _ = replay_part(events, 0, events.size)
+    _ = replay_part(events, 0, 82)
     expect reports() == expected_reports(events)
   })
 }
@@ -211,15 +182,15 @@ test "whatever fails, an acknowledged carry setting is kept, and no clear is fou
   events = random_events(7, 40) + [Event.clear]
   messages = feed_commands(events)
   with_server(() => {
-    _ = replay(events, 0, 40)
+    _ = replay_part(events, 0, 40)
     expect not reports().contains(`"moves_learned":0`)
 
     // Each step waits for the one before it to be acknowledged.
     acknowledged = simulate(() => {
-      if not ask("carry off\n").contains(`"carries_weights":false`) { return 0 }
+      if not ask("carry off").contains(`"carries_weights":false`) { return 0 }
       restart(:sigterm)
-      if replay(events, 40, 41) != [Ack(:accepted, 41)] { return 1 }
-      if ask("carry on\n").contains(`"carries_weights":true`) { 3 } else { 2 }
+      if replay_part(events, 40, 41) != [Ack(:accepted, 41)] { return 1 }
+      if ask("carry on").contains(`"carries_weights":true`) { 3 } else { 2 }
     })
 
     // The step that wasn't acknowledged may have been saved too.
@@ -236,11 +207,11 @@ test "whatever fails, an acknowledged carry setting is kept, and no clear is fou
 test "whatever fails, acknowledged events are kept, and none is half applied or applied twice" {
   events = random_events(3, 100)
   with_server(() => {
-    _ = replay(events, 0, 60)
+    _ = replay_part(events, 0, 60)
     acks = simulate(() => {
-      first = replay(events, 60, 75)
+      first = replay_part(events, 60, 75)
       restart(:sigterm)
-      first + replay(events, 75, 90)
+      first + replay_part(events, 75, 90)
     })
 
     saved = last_saved()
@@ -248,7 +219,7 @@ test "whatever fails, acknowledged events are kept, and none is half applied or 
     expect reports() == expected_reports(events[..saved])
 
     // The feed doesn't know how far it got, so it starts again.
-    _ = replay(events, 0, 100)
+    _ = replay_part(events, 0, 100)
     restart(:power_loss)
     expect reports() == expected_reports(events)
   })
@@ -257,15 +228,15 @@ test "whatever fails, acknowledged events are kept, and none is half applied or 
 test "an event that can't be saved isn't acknowledged, and no later one gets ahead of it" {
   events = random_events(4, 40)
   with_server(() => {
-    _ = replay(events, 0, 20)
+    _ = replay_part(events, 0, 20)
     set_disk_fault(:full)
-    expect replay(events, 20, 21) == [Ack(:unavailable, 0)]
+    expect replay_part(events, 20, 21) == [Ack(:unavailable, 0)]
     expect reports() == expected_reports(events[..20])
 
     set_disk_fault(:ok)
     wait(5s)
-    expect replay(events, 21, 22) == [Ack(:gap, 20)]
-    _ = replay(events, 20, 40)
+    expect replay_part(events, 21, 22) == [Ack(:gap, 20)]
+    _ = replay_part(events, 20, 40)
     expect reports() == expected_reports(events)
   })
 }
@@ -273,21 +244,21 @@ test "an event that can't be saved isn't acknowledged, and no later one gets ahe
 test "a feed can find out where to resume while the disk is full, since that saves nothing" {
   events = random_events(4, 40)
   with_server(() => {
-    _ = replay(events, 0, 20)
+    _ = replay_part(events, 0, 20)
     set_disk_fault(:full)
-    expect replay(events, 0, 1) == [Ack(:duplicate, 20)]
-    expect replay(events, 30, 31) == [Ack(:gap, 20)]
-    expect replay(events, 20, 21) == [Ack(:unavailable, 0)]
+    expect replay_part(events, 0, 1) == [Ack(:duplicate, 20)]
+    expect replay_part(events, 30, 31) == [Ack(:gap, 20)]
+    expect replay_part(events, 20, 21) == [Ack(:unavailable, 0)]
   })
 }
 
 test "a pause, a reset, a limit or a carry setting that can't be saved isn't reported as done" {
   events = random_events(4, 100)
   with_server(() => {
-    _ = replay(events, 0, 100)
+    _ = replay_part(events, 0, 100)
     set_disk_fault(:full)
-    request = each("pause\n", "reset\n", "limit 7\n", "carry off\n")
-    expect ask(request) == `{"error":"unavailable"}` + "\n"
+    request = each("pause", "reset", "limit 7", "carry off")
+    expect ask(request) == `{"error":"unavailable"}`
     expect reports() == expected_reports(events)
     expect not reports().contains(`"moves_learned":0`)
   })
@@ -300,7 +271,7 @@ test "a shortage of memory refuses only adds and modifies, and the rest work as 
 ) {
   var events = random_events(4, 40), done = feed_commands(events)
   with_server(() => {
-    _ = replay(events, 0, 40)
+    _ = replay_part(events, 0, 40)
     runtime.simulate_memory_shortage(true)
     for step in steps + [Step.send(:add(1, :bid, 1, 1)), Step.clear] {
       (request, command): (Text, Command) = match step {
@@ -315,12 +286,12 @@ test "a shortage of memory refuses only adds and modifies, and the rest work as 
       }
 
       if command is :feed(message) {
-        ack = replay(events + [message.event], events.size, events.size + 1)[0]
+        ack = replay(events.size + 1, [message.event])[0]
         expect (ack.status == :unavailable) == (message.event is :add(_, _) | :modify(_, _, _))
         if ack.status == :unavailable { continue }
         events.push(message.event)
       } else {
-        expect ask("{request}\n").starts_with(`{"type":"model"`)
+        expect ask(request).starts_with(`{"type":"model"`)
       }
 
       done.push(command)
@@ -334,7 +305,7 @@ test "a shortage of memory refuses only adds and modifies, and the rest work as 
 
 test "a stop that can't save exits with 1 and says what to do, and doing that works" {
   with_server(() => {
-    _ = replay(opening(), 0, 4)
+    _ = replay(1, opening())
     since = checkpoint()
     set_disk_fault(each(:full, :error))
     send_sigterm()
@@ -343,7 +314,7 @@ test "a stop that can't save exits with 1 and says what to do, and doing that wo
 
     set_disk_fault(:ok)
     start([])
-    expect last_saved() == 4 and ask("model\n").contains(`"bias":0.1,`)
+    expect last_saved() == 4 and ask("model").contains(`"bias":0.1,`)
     send_sigterm()
     expect since.exit_codes() == [1, 0]
 
@@ -355,9 +326,9 @@ test "a stop that can't save exits with 1 and says what to do, and doing that wo
 test "a stop saves, and exits with 0, as soon as a disk that was failing works again" {
   events = random_events(4, 21)
   with_server(() => {
-    _ = replay(events, 0, 20)
+    _ = replay_part(events, 0, 20)
     set_disk_fault(each(:full, :error))
-    expect replay(events, 20, 21) == [Ack(:unavailable, 0)]
+    expect replay_part(events, 20, 21) == [Ack(:unavailable, 0)]
     set_disk_fault(:ok)
     since = checkpoint()
     send_sigterm()
@@ -371,7 +342,7 @@ test "a stop saves, and exits with 0, as soon as a disk that was failing works a
 test "a start after a kill answers reads, even on a disk that's full" {
   events = random_events(4, 20)
   with_server(() => {
-    _ = replay(events, 0, 20)
+    _ = replay_part(events, 0, 20)
     kill()
     set_disk_fault(:full)
     start([])
@@ -382,10 +353,10 @@ test "a start after a kill answers reads, even on a disk that's full" {
 test "whatever fails, a stop exits with 0 only if another build can then open the data" {
   events = random_events(3, 60)
   with_server(() => {
-    _ = replay(events, 0, 40)
+    _ = replay_part(events, 0, 40)
     since = checkpoint()
     acks = simulate(() => {
-      heard = replay(events, 40, 60)
+      heard = replay_part(events, 40, 60)
       send_sigterm()
       heard
     })
@@ -406,7 +377,7 @@ test "a shutdown acknowledges the events that it's saving" {
   with_server(() => {
     set_disk_fault(:slow(1s))
     (acks, _) = tasks.all(
-      () => replay(events, 0, 10),
+      () => replay_part(events, 0, 10),
       () => {
         wait(100ms)
         send_sigterm()
@@ -421,10 +392,7 @@ test "when several feeds send the same events while a client reads, each is hand
   if each(false, true) { events[20] = :clear }
   with_server(() => {
     (replies, seen) = simulate(only: [], () => {
-      tasks.all(
-        () => tasks.map_index(3, i => replay(events, 0, 40, "feed {i}")),
-        () => ask("model\n"),
-      )
+      tasks.all(() => tasks.map_index(3, i => replay(1, events, "feed {i}")), () => ask("model"))
     })
 
     acks = replies.join([])
@@ -438,11 +406,11 @@ test "when several feeds send the same events while a client reads, each is hand
 test "a clear that races a change of the carry setting goes by the one that's handled first" {
   events = random_events(7, 40) + [Event.clear]
   with_server(() => {
-    _ = replay(events, 0, 40)
+    _ = replay_part(events, 0, 40)
     (_, reply) = simulate(only: [], () => {
       tasks.all(
-        () => tasks.map_index(2, i => replay(events, 40, 41, "feed {i}")),
-        () => ask("carry off\n"),
+        () => tasks.map_index(2, i => replay(41, [:clear], "feed {i}")),
+        () => ask("carry off"),
       )
     })
 

@@ -1,57 +1,17 @@
 // These tests send the real main a few events, and compare its scores with ones worked out by hand.
 import json
-import server/scenarios {
-  connect_to, kill, power_loss, send_sigterm, start, write_bytes, write_bytes_until,
-}
+import server/scenarios
 import ../event { Event }
-import ../main
-import ../support/messages { Status, ack_size, decode_acks, frames, opening }
+import ../support/driver {
+  Stop, ask, ask_on, ask_score, bias, expect_bad_request, replay, restart, send, with_server,
+}
+import ../support/messages { Ack, Status, opening }
 import ../support/plain_market { add }
 import ../support/plain_scores { expect_same_score, expect_same_tally }
 import ../score { ScoreReport, TallyReport }
 import ../state { ModelReport, Report }
 
 with scenarios
-
-fn with_server(scenario: fn()) {
-  scenarios.run(main.main, settings: ["--feed-port", "7001", "--client-port", "8090"], scenario)
-}
-
-// Numbers the events from `first`, sends them, and returns the status of each.
-fn statuses(first: u64, events: [Event]) -> List<Status> {
-  connect_to("feed", 7001)
-  reply = write_bytes_until("feed", frames(events, first), 60s, reply => {
-    reply.bytes().size == ack_size * events.size
-  })
-
-  decode_acks(reply.bytes()).map(ack => ack.status)
-}
-
-fn send(first: u64, events: [Event]) {
-  expect statuses(first, events) == List.filled(events.size, Status.accepted)
-}
-
-// The connection stays open from one request to the next.
-fn ask(request: Str) -> Text {
-  write_bytes("client", "{request}\n", 10s).bytes().utf8_lossy().trim_end()
-}
-
-fn ask_score(request: Str = "score") -> ScoreReport { json.decode<ScoreReport>(ask(request)) }
-
-fn bias() -> F64 { json.parse(ask("model")).at("weights").at("bias").float() }
-
-type Stop = kill | power_loss | sigterm
-
-fn restart(stop: Stop) {
-  match stop {
-    :kill => kill()
-    :power_loss => power_loss()
-    :sigterm => send_sigterm()
-  }
-
-  start([])
-  connect_to("client", 8090)
-}
 
 const empty = TallyReport {
   moves: 0,
@@ -89,8 +49,8 @@ test "with no events it's day 1, nothing is counted and every figure is null" {
 test "a day that hasn't begun is no such day, and the connection stays open" {
   with_server(() => {
     for request in ["score 2", "score 1 2", "score 4294967295"] {
-      expect ask(request) == no_such_day
-      expect ask("model").starts_with(`{"type":"model"`)
+      expect ask_on("client", request) == no_such_day
+      expect ask_on("client", "model").starts_with(`{"type":"model"`)
     }
   })
 }
@@ -98,8 +58,7 @@ test "a day that hasn't begun is no such day, and the connection stays open" {
 test "a day is a number from 1 to 4,294,967,295, and a range can't go backward" {
   with_server(() => {
     for days in ["0", "2 1", "-1", "1 1 1", "4294967296", "0 1", "1 4294967296", "+1", "1.0", "x"] {
-      reply = write_bytes("stranger {days}", "score {days}\n", 1s)
-      expect reply.bytes() == "\{\"error\":\"bad_request\"}\n" and reply.is_closed()
+      expect_bad_request("score {days}")
     }
   })
 }
@@ -158,7 +117,7 @@ test "a reset, a freak move during a pause and an emptied side each drop the wai
   with_server(() => {
     send(1, opening())
     for status in [Status.would_cross, :duplicate] {
-      expect statuses(5, [add(5, :bid, 200, 1)]) == [status]
+      expect replay(5, [add(5, :bid, 200, 1)]) == [Ack(status, 5)]
       expect ask_score().waiting == 0
     }
 
@@ -328,7 +287,7 @@ test "only a clear that's in sequence zeroes the weights and the counts, and it 
   with_server(() => {
     _ = ask("limit 20\ncarry off")
     send(1, opening() + [add(5, :bid, 180, 5)])
-    expect statuses(5, [:clear]) == [:duplicate] and statuses(7, [:clear]) == [:gap]
+    expect replay(5, [:clear]) == [Ack(:duplicate, 5)] and replay(7, [:clear]) == [Ack(:gap, 5)]
     expect bias() == 0.1 and ask_model() is ModelReport { moves_learned: 1, moves_skipped: 1, .. }
 
     send(6, [:clear])

@@ -1,9 +1,7 @@
 // The real main opens data that an earlier build saved.
 import codec
-import server/scenarios { connect_to, main_host, start, write_bytes }
-import ../event { Event }
-import ../main
-import ../support/messages { frame, frames }
+import server/scenarios { main_host, start }
+import ../support/driver { ask, send, with_stopped_server }
 import ../support/plain_market { add }
 
 with scenarios
@@ -75,15 +73,11 @@ fn put_in_data_folder(hex: Str) {
   })
 }
 
-fn ask(request: Str) -> Text {
-  write_bytes("client", "{request}\n", 1s).bytes().utf8_lossy().trim_end()
-}
-
 // The numbers are the ones that the earlier build gave.
 test "data from before the move limit opens as it was, with a limit of 50 and no moves skipped" {
-  scenarios.run(main.main, autostart: false, () => {
+  with_stopped_server(() => {
     put_in_data_folder(saved_before_limits)
-    start(["--feed-port", "7001", "--client-port", "8090"])
+    start([])
     expect ask("book").ends_with(
       `"sequence":4,"bids":[{"price":100,"quantity":7},{"price":99,"quantity":6}],`
         + `"asks":[{"price":101,"quantity":2}]}`
@@ -99,8 +93,7 @@ test "data from before the move limit opens as it was, with a limit of 50 and no
 
     // The next move trains on the prediction that was waiting too.
     _ = ask("resume")
-    connect_to("feed", 7001)
-    _ = write_bytes("feed", frames([:cancel(1), add(5, :ask, 102, 1), :cancel(2)], 5), 1s)
+    send(5, [:cancel(1), add(5, :ask, 102, 1), :cancel(2)])
 
     expect ask("model").ends_with(
       `"weights":{"bias":0.009922232142857142,"windows":[`
@@ -113,15 +106,10 @@ test "data from before the move limit opens as it was, with a limit of 50 and no
   })
 }
 
-fn send_fourth(event: Event) {
-  connect_to("feed", 7001)
-  _ = write_bytes("feed", frame(4, event), 1s)
-}
-
 test "data from before the scores opens on day 1, and its waiting prediction is in no score" {
-  scenarios.run(main.main, autostart: false, () => {
+  with_stopped_server(() => {
     put_in_data_folder(saved_before_scores)
-    start(["--feed-port", "7001", "--client-port", "8090"])
+    start([])
     expect ask("book").ends_with(
       `"sequence":3,"bids":[{"price":100,"quantity":5},{"price":90,"quantity":1}],`
         + `"asks":[{"price":200,"quantity":5}]}`
@@ -132,11 +120,11 @@ test "data from before the scores opens on day 1, and its waiting prediction is 
     expect opened.ends_with(`"dropped":0,"waiting":0}`)
 
     if each(true, false) {
-      send_fourth(add(4, :bid, 120, 5))
+      send(4, [add(4, :bid, 120, 5)])
       expect ask("score").contains(`"training":{"moves":1,"predictions":1,`)
       expect ask("model").contains(`"bias":0.1,`)
     } else {
-      send_fourth(:clear)
+      send(4, [:clear])
       expect ask("score") == opened.replace(`"sequence":3`, `"sequence":4`)
     }
   })
@@ -144,9 +132,9 @@ test "data from before the scores opens on day 1, and its waiting prediction is 
 
 // The figures are the ones that the earlier build gave.
 test "data from before the carry setting opens with it on, and with its weights and scores" {
-  scenarios.run(main.main, autostart: false, () => {
+  with_stopped_server(() => {
     put_in_data_folder(saved_before_carry)
-    start(["--feed-port", "7001", "--client-port", "8090"])
+    start([])
     expect ask("model")
       == `{"type":"model","sequence":5,"is_training":true,"carries_weights":true,"move_limit":50,`
         + `"moves_learned":1,"moves_skipped":0,"weights":{"bias":0.1,"windows":[0,0,0]}}`
@@ -161,11 +149,10 @@ test "data from before the carry setting opens with it on, and with its weights 
 
 // The figures are the ones that the earlier build gave.
 test "data that was saved whole opens as it was, and so do the rows that it's then saved in" {
-  scenarios.run(main.main, autostart: false, () => {
+  with_stopped_server(() => {
     put_in_data_folder(saved_before_rows)
     for _ in 0..2 {
-      start(["--feed-port", "7001", "--client-port", "8090"])
-      connect_to("client", 8090)
+      start([])
       expect ask("book 10000").ends_with(
         `"sequence":10,"bids":[{"price":120,"quantity":5},{"price":100,"quantity":5},`
           + `{"price":90,"quantity":1}],`
