@@ -36,7 +36,7 @@ test "the longest window holds the largest contributions" {
 }
 
 // It's written as a Window is, but it has no rules.
-data UncheckedWindow is Bytes { length: Int, contributions: List<Int>, imbalance: Int }
+pub data UncheckedWindow is Bytes { length: Int, contributions: List<Int>, imbalance: Int }
 
 fn is_loaded(length: Int, contributions: [Int], imbalance: Int) -> Bool {
   saved = bytes.encode(UncheckedWindow { length, contributions, imbalance })

@@ -3,6 +3,7 @@ import bytes { Bytes }
 import server/scenarios { kill, main_host, send_sigterm, start_command }
 import server/state_machine
 import ../event { Order, OrderId }
+import ../flow { UncheckedWindow }
 import ../model { Model }
 import ../support/driver { ask, port_options, replay, with_server, with_stopped_server }
 import ../support/plain_market { random_events }
@@ -49,7 +50,6 @@ data UncheckedState is Bytes {
   scoreboard: UncheckedScoreboard,
 }
 
-data UncheckedWindow is Bytes { length: Int, contributions: List<Int>, imbalance: Int }
 data UncheckedScoreboard is Bytes { today: u64, waiting: UncheckedWaiting }
 data UncheckedWaiting is Bytes { count: u64, rises: u64 }
 
