@@ -73,8 +73,16 @@ def add(sequence, order, side, price, quantity):
     return struct.pack(">BQQBII", 1, sequence, order, side, price, quantity)
 
 
+def modify(sequence, order, price, quantity):
+    return struct.pack(">BQQII", 2, sequence, order, price, quantity)
+
+
 def cancel(sequence, order):
     return struct.pack(">BQQ", 3, sequence, order)
+
+
+def trade(sequence, order, quantity):
+    return struct.pack(">BQQI", 4, sequence, order, quantity)
 
 
 def clear(sequence):
