@@ -207,141 +207,10 @@ test "a line may have 256 bytes, and a longer one is refused without waiting for
   expect heard[1].lines() == [bad_request] and heard[1].was_closed()
 }
 
-test "a client reads the imbalances, which leave out rejected events" {
-  events = [add(1, :bid, 99, 5), add(2, :ask, 101, 7), add(3, :bid, 101, 50)]
-  heard = play([
-    peer("feed", feed_port, 100, [send(frames(events))]),
-    peer("client", client_port, 1000, [send("imbalances\n")]),
-  ])
-  expect heard[1].lines() == [imbalances(3, 2, -2)]
-}
-
-test "a client sees the prediction appear, learn from a move and reset" {
-  heard = play([
-    peer("feed", feed_port, 200, [
-      send(frames([add(1, :bid, 99, 6), add(2, :ask, 101, 2), :modify(2, 103, 2)])),
-    ]),
-    peer("early", client_port, 100, [send("prediction\n")]),
-    peer("late", client_port, 1000, [send("model\nprediction\nreset\nprediction\n")]),
-  ])
-  expect heard[1].lines()
-    == [`{"type":"prediction","sequence":0,"mid":null,"next_change":null,"features":null}`]
-
-  // Before the move of one tick, each imbalance was 4 and the depth was 8. Now each imbalance is 6.
-  replies = heard[2].lines().map(line => json.parse(line))
-  expect replies[0].at("weights").at("bias").float() == 0.01
-  expect replies[0].at("weights").at("windows").item(2).float() == 0.01 * (4.0 / 12.0)
-  expect replies[1].at("mid").float() == 101.0
-  expect (replies[1].at("next_change").float() - 0.01 * (1.0 + 6.0 / 14.0)).abs() < 1e-15
-  expect replies[2].at("moves_learned").int() == 0
-  expect replies[3].at("next_change").float() == 0.0 and replies[3].at("mid").float() == 101.0
-}
-
-test "during a pause, the prediction follows the book with the weights that it had" {
-  heard = play([
-    peer("feed", feed_port, 200, [
-      send(frames([add(1, :bid, 99, 6), add(2, :ask, 101, 2), :modify(2, 103, 2)])),
-      Step { after_ms: 2000, action: :send(frame(4, add(3, :bid, 100, 4))) },
-    ]),
-    peer("early", client_port, 1000, [send("prediction\npause\nprediction\n")]),
-    peer("late", client_port, 3000, [send("prediction\n")]),
-  ])
-  expect heard[1].lines()[2] == heard[1].lines()[0]
-
-  // The weights are those of the test above. Now each imbalance is 10 and the depth is 6.
-  late = json.parse(heard[2].lines()[0])
-  expect late.at("mid").float() == 101.5
-  expect (late.at("next_change").float() - 0.01 * (1.0 + 10.0 / 16.0)).abs() < 1e-15
-}
-
-fn quotes_around_100() -> List<Event> { [add(1, :bid, 99, 5), add(2, :ask, 101, 5)] }
-
-// Sends the events, which must all be accepted, and returns the replies to the requests after them.
-fn replies_after(events: [Event], requests: Str) -> List<Text> {
-  heard = play([
-    peer("feed", feed_port, 100, [send(frames(events))]),
-    peer("client", client_port, 1000, [send(requests)]),
-  ])
-  expect heard[0].acks() == List.filled_by(events.size, i => Ack(:accepted, i + 1))
-  heard[1].lines()
-}
-
-// Returns the reply to `imbalances` when all three windows hold the same events.
-fn imbalances(sequence: Int, events: Int, imbalance: Int) -> Text {
-  windows = [10, 100, 1000].map(length => {
-    "\{\"length\":{length},\"events\":{events},\"imbalance\":{imbalance}}"
-  })
-
-  "\{\"type\":\"imbalances\",\"sequence\":{sequence},\"windows\":[{windows.join(",")}]}"
-}
-
-test "a move to a stub quote enters the book and the windows, and isn't learned" {
-  events = quotes_around_100() + [add(3, :ask, 20_000_101, 5), :cancel(2)]
-  replies = replies_after(events, "model\nimbalances\nbook\n")
-  expect replies[0].contains(`"weights":{"bias":0,"windows":[0,0,0]}`)
-  expect replies[0].contains(`"move_limit":50,"moves_learned":0,"moves_skipped":1,`)
-  expect replies[1] == imbalances(4, 4, 5)
-  expect replies[2].ends_with(`"asks":[{"price":20000101,"quantity":5}]}`)
-}
-
-test "a move of exactly the limit is learned in full, and half a tick more is skipped" {
-  learned = `"moves_learned":1,"moves_skipped":0,"weights":{"bias":0.5,"windows":[0,0,0]}}`
-  skipped = `"moves_learned":0,"moves_skipped":1,"weights":{"bias":0,"windows":[0,0,0]}}`
-  fall = [add(1, :bid, 1000, 5), add(2, :ask, 1002, 5), add(3, :bid, 899, 5), :cancel(1)]
-  (events, ending) = each<(List<Event>, Str)>(
-    (quotes_around_100() + [add(3, :ask, 201, 5), :cancel(2)], learned),
-    (quotes_around_100() + [add(3, :ask, 202, 5), :cancel(2)], skipped),
-    (fall, skipped),
-  )
-  expect replies_after(events, "model\n")[0].ends_with(ending)
-}
-
-test "a freak move during a pause is neither learned nor skipped" {
-  events = quotes_around_100() + [add(3, :ask, 20_000_101, 5), :cancel(2)]
-  heard = play([
-    peer("feed", feed_port, 500, [send(frames(events))]),
-    peer("early", client_port, 100, [send("pause\n")]),
-    peer("late", client_port, 1000, [send("model\n")]),
-  ])
-  expect heard[2].lines()[0].contains(
-    `"sequence":4,"is_training":false,"carries_weights":true,"move_limit":50,`
-      + `"moves_learned":0,"moves_skipped":0,`
-  )
-}
-
-test "the predictions that were waiting for a skipped move are never trained on" {
-  events = quotes_around_100() + [add(3, :ask, 301, 5), :cancel(2), add(4, :bid, 101, 5)]
-  reply = json.parse(replies_after(events, "model\n")[0])
-  expect reply.at("moves_learned").int() == 1 and reply.at("moves_skipped").int() == 1
-  expect reply.at("weights").at("bias").float() == 0.01
-  for i in 0..3 {
-    expect reply.at("weights").at("windows").item(i).float() == 0.01 * (1.0 / 3.0)
-  }
-}
-
-test "a clear empties the book and the windows" {
-  first_day = quotes_around_100() + [add(3, :bid, 99, 10), add(4, :bid, 98, 1), :clear]
-  expect replies_after(first_day, "book\nimbalances\nprediction\n") == [
-    `{"type":"book","sequence":5,"bids":[],"asks":[]}`,
-    imbalances(5, 0, 0),
-    `{"type":"prediction","sequence":5,"mid":null,"next_change":null,"features":null}`,
-  ]
-}
-
 test "a clear is accepted on an empty book, and may arrive a byte at a time" {
   steps = frames([:clear, :clear]).map(byte => send([byte]))
   expect play([peer("feed", feed_port, 100, steps)])[0].acks()
     == [Ack(:accepted, 1), Ack(:accepted, 2)]
-}
-
-test "the day after a clear can use the same ids, and learns nothing from the day before" {
-  first_day = quotes_around_100() + [add(3, :bid, 99, 10), add(4, :bid, 98, 1), :clear]
-  second_day = [add(1, :bid, 200, 5), add(2, :ask, 204, 5), add(3, :bid, 202, 5)]
-  replies = replies_after(first_day + second_day, "imbalances\nmodel\n")
-  expect replies[0] == imbalances(8, 3, 5)
-  expect replies[1].ends_with(
-    `"moves_learned":1,"moves_skipped":0,"weights":{"bias":0.01,"windows":[0,0,0]}}`
-  )
 }
 
 test "a client that stops reading is held back, holds nobody up, and loses no reply" {

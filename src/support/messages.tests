@@ -8,6 +8,8 @@ pub fn opening() -> List<Event> {
   [add(1, :bid, 100, 5), add(2, :ask, 200, 5), add(3, :bid, 90, 1), add(4, :bid, 120, 5)]
 }
 
+pub fn quotes_around_100() -> List<Event> { [add(1, :bid, 99, 5), add(2, :ask, 101, 5)] }
+
 pub fn numbered(events: [Event], first: u64 = 1) -> List<Message> {
   List.filled_by(events.size, i => Message { sequence: first + u64(i), event: events[i] })
 }
