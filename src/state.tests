@@ -1,7 +1,8 @@
 import random
 import ./event { Event, Price, Side }
 import ./support/plain_market { PlainBook, add, plain_contribution, random_events }
-import ./support/plain_scores { PlainScores, expect_same_score }
+import ./support/plain_scores { expect_same_score }
+import ./support/plain_server { PlainServer }
 
 // Gives the state an event as its next message, and returns true if it was accepted.
 fn State.accepts(edit self, event: Event) -> Bool {
@@ -22,107 +23,6 @@ test "each window has the sum of its last accepted events, long after it has fil
   }
 
   expect history.size > 1200
-}
-
-// Keeps every sample until the mid price moves, and then averages their gradients one at a time.
-data PlainModel {
-  weights: [F64; 4] = [0.0; 4],
-  samples: List<[F64; 4]> = [],
-  moves: Int = 0,
-  skips: Int = 0,
-}
-
-fn PlainModel.predict(self, sample: [F64; 4]) -> F64 {
-  [0, 1, 2, 3].sum(i => @weights[i] * sample[i])
-}
-
-fn PlainModel.learn(edit self, change: F64) {
-  was = @weights
-  for sample in @samples {
-    var miss = change
-    for i in 0..4 { miss -= was[i] * sample[i] }
-    for i in 0..4 { @weights[i] += 0.01 * miss * sample[i] / F64(@samples.size) }
-  }
-
-  @moves += 1
-}
-
-fn PlainBook.mid(self) -> F64? { F64((try @best(:bid)).0 + (try @best(:ask)).0) / 2.0 }
-
-fn PlainBook.sample(self, history: [Int]) -> [F64; 4]? {
-  depth = (try @best(:bid)).1 + (try @best(:ask)).1
-  var sample = [1.0; 4]
-  for i, length in [10, 100, 1000] {
-    imbalance = history.last_items(length).sum()
-    sample[i + 1] = F64(imbalance) / F64(imbalance.abs() + depth)
-  }
-
-  sample
-}
-
-// The whole server, written from README.md and NOTES.md.
-data PlainServer {
-  sequence: u64 = 0,
-  book: PlainBook = PlainBook {},
-  history: List<Int> = [],
-  trainer: PlainModel = PlainModel {},
-  is_paused: Bool = false,
-  limit: Int = 50,
-  carries: Bool = true,
-  scores: PlainScores = PlainScores {},
-}
-
-fn PlainServer.execute(edit self, command: Command) -> Rejection? {
-  match command {
-    :feed(message) => return @handle(message.event)
-    :pause => @is_paused = true
-    :resume => @is_paused = false
-    :reset => {
-      @trainer = PlainModel {}
-      @scores.drop()
-    }
-    :limit(ticks) => @limit = ticks
-    :carry(is_on) => @carries = is_on
-  }
-
-  none
-}
-
-fn PlainServer.handle(edit self, event: Event) -> Rejection? {
-  @sequence += 1
-  before = copy @book
-  if @book.apply(event) is some(rejection) { return rejection }
-  if event is :clear {
-    @history.clear()
-    @trainer.samples.clear()
-    if not @carries and not @is_paused { @trainer = PlainModel {} }
-    @scores.clear(@sequence)
-    return none
-  }
-
-  if before.sample(@history) is some(sample) {
-    @trainer.samples.push(sample)
-    @scores.predict(@trainer.predict(sample))
-  }
-
-  @history.push(plain_contribution(before, @book))
-  if @book.mid() == before.mid() { return none }
-  if @book.mid() is some(mid) and before.mid() is some(was) and (mid - was).abs() <= F64(@limit) {
-    @scores.score(mid - was, @is_paused)
-  } else {
-    @scores.drop()
-  }
-
-  if not @is_paused and @book.mid() is some(mid) and before.mid() is some(was) {
-    if -F64(@limit) <= mid - was <= F64(@limit) {
-      @trainer.learn(mid - was)
-    } else {
-      @trainer.skips += 1
-    }
-  }
-
-  @trainer.samples.clear()
-  none
 }
 
 fn Vector.is_near(self, plain: [F64; 4]) -> Bool {
@@ -161,7 +61,7 @@ fn expect_same_reports(state: State, plain: PlainServer) {
 
   :prediction(prediction) = state.look_up(:prediction) else panic("wrong report")
   expect prediction.mid == plain.book.mid()
-  if plain.book.sample(plain.history) is some(sample) {
+  if plain.sample() is some(sample) {
     next_change = plain.trainer.predict(sample)
     expect prediction.features is some(known) and known.is_near(sample)
     expect prediction.next_change is some(shown) and (shown - next_change).abs() < 1e-12

@@ -71,6 +71,8 @@ pub fn PlainBook.levels(self, side: Side) -> List<(Int, Int)> {
 
 pub fn PlainBook.best(self, side: Side) -> (Int, Int)? { @levels(side).first().map(level => level) }
 
+pub fn PlainBook.mid(self) -> F64? { F64((try @best(:bid)).0 + (try @best(:ask)).0) / 2.0 }
+
 // The paper's formula. An empty side has no quantity, at a price that's worse than any other.
 pub fn plain_contribution(before: PlainBook, after: PlainBook) -> Int {
   (old_bid, old_bid_size) = before.best(:bid) else (-1, 0)
