@@ -1,6 +1,12 @@
 // These tests run the real main on a simulated network, disk and clock.
-import server/scenarios { checkpoint, run_command, send_sigterm, start }
-import ./support/driver { ask, ask_on, expect_bad_request, port_options, restart, with_server }
+import server/scenarios {
+  checkpoint, main_host, run_command, send_sigterm, start, start_command, wait,
+}
+import ./support/driver {
+  ask, ask_on, bias, expect_bad_request, port_options, restart, send, with_server,
+  with_stopped_server,
+}
+import ./support/messages { opening }
 
 with scenarios
 
@@ -46,6 +52,15 @@ test "a line that isn't a request closes the connection, and the lines after it 
   })
 }
 
+test "a tab separates words, but capitals and bytes that aren't UTF-8 are refused" {
+  with_server(() => {
+    send(1, opening())
+    expect ask("book\t1") == ask("book 1") and ask("book 1").count("price") == 2
+    expect_bad_request("MODEL")
+    expect_bad_request(concat(["model ", [u8(0xff)]]))
+  })
+}
+
 test "a limit is a number from 1 to 4,294,967,295, and any other form leaves it alone" {
   with_server(() => {
     _ = ask_on("client", "pause")
@@ -84,6 +99,32 @@ test "a shutdown doesn't wait long for an idle client" {
     send_sigterm()
     expect since.exit_codes() == [0]
     expect checkpoint().at - since.at < 3000
+  })
+}
+
+test "Ctrl-C is a clean stop, and DATA_THERE=1 accepts the data that it leaves" {
+  with_stopped_server(() => {
+    server = start_command(port_options)
+    wait(1s)
+    send(1, opening())
+    server.signal(:int)
+    expect server.wait_for_exit(30s) == 0
+
+    start(["DATA_THERE=1"])
+    expect ask("model").contains(`"sequence":4,`) and bias() == 0.1
+  })
+}
+
+fn files_and_folders() -> List<Text> {
+  main_host().edit_disk(disk => disk.files.keys() + disk.folders.keys())
+}
+
+test "with DATA_THERE=1, an empty or missing data folder gives exit code 2, and nothing is created" {
+  scenarios.run(main, autostart: false, settings: ["DATA_THERE=1"], () => {
+    main_host().edit_disk((edit disk) => disk.folders["empty"] = true)
+    before = files_and_folders()
+    expect run_command("{port_options} --data {each("empty", "missing")}").exit_code == 2
+    expect files_and_folders() == before
   })
 }
 

@@ -65,11 +65,30 @@ const saved_before_rows = """
   333439362031200a
   """
 
-fn put_in_data_folder(hex: Str) {
+// The first build that saved in rows wrote this at a clean stop. It had been sent the same as the
+// one above, and then `pause`.
+const saved_in_rows = """
+  0a0a0a0a0a0a0a0a0a0a0a0a0a0a0a0a0a0a0a0a0a0a0a0a0a0a0a0a0a0a0a0a0a0a0a0a0a0a0a0a0a0a0a0a0a0a3132
+  3734353336343832202333203539310a0a3231393339353930343020302052c12ad785ac4b2bd3d1d61ddd7df360fb4a
+  87fbbb1efd4027413d537c5e749683e614008282c47df3e246b6f3fdd478c93ff1030000000000000000000000000000
+  000000000000000000000002008380c149dc45e48282c47df3e246b6f3fdd478c93ff1032e244da938fbbbb03f2e244d
+  a938fbbbb03f2e244da938fbbbb03f8282c47df3e2000000000000f03ff103555555555555d53f555555555555d53f55
+  5555555555d53f0184bd30ba420ba572e80283ac0f5d88d29d8634072248c056235eafb123b70100e200000000000069
+  4002e2713dfb4ad7a380684002008634072248c056235eafb123b70000e2000000000000000000e20000000000000000
+  00a102ba42bf8583ac0f5d88d29d8634072248c056235eafb123b70100e2000000000000694002e20000000000006940
+  00008634072248c056235eafb123b70000e2000000000000000000e20000000000000000000585502a123184498ab745
+  e40001e20000000000000000e246b6f3fdd478c93f01a3034e6dc5b56ab7ec0505fbbb000500fb4a05ec0505fbbb0005
+  00186405ec0505fbbb00050019e80305c1b2a465620183e4496e4eaac4c0ca99186405620283e4496e4eaac4c060d018
+  c805620383e4496e4eaac4c0ca99185a01620483e4496e4eaac4c0ca99187805620583e4496e4eaac4c060d018d2030a
+  0a323138343231333439362031200a
+  """
+
+// The engine saves to its two files in turn, and leaves the other one blank.
+fn put_in_data_folder(hex: Str, file: Int = 1) {
   contents = codec.from_hex(hex.replace("\n", "")) else panic("that isn't hex")
   main_host().edit_disk((edit disk) => {
-    disk.files["data/state_machine.0"] = concat(["\n", "-".repeat(62), "\n"])
-    disk.files["data/state_machine.1"] = contents
+    disk.files["data/state_machine.{1 - file}"] = concat(["\n", "-".repeat(62), "\n"])
+    disk.files["data/state_machine.{file}"] = contents
   })
 }
 
@@ -174,5 +193,40 @@ test "data that was saved whole opens as it was, and so do the rows that it's th
           + `"hit_rate":null,"mean_squared_error":100,"r_squared":0}`
       )
     }
+  })
+}
+
+// The replies are the ones that the earlier build gave.
+test "data that an earlier build saved in rows opens as it was" {
+  with_stopped_server(() => {
+    put_in_data_folder(saved_in_rows, file: 0)
+    start([])
+    expect ask("book")
+      == `{"type":"book","sequence":10,"bids":[{"price":120,"quantity":5},{"price":100,`
+        + `"quantity":5},{"price":90,"quantity":1}],"asks":[{"price":200,"quantity":5},`
+        + `{"price":210,"quantity":3}]}`
+    expect ask("imbalances")
+      == `{"type":"imbalances","sequence":10,"windows":[{"length":10,"events":5,"imbalance":5},`
+        + `{"length":100,"events":5,"imbalance":5},{"length":1000,"events":5,"imbalance":5}]}`
+    expect ask("prediction")
+      == `{"type":"prediction","sequence":10,"mid":160,"next_change":0.199,`
+        + `"features":{"bias":1,"windows":[0.3333333333333333,0.3333333333333333,`
+        + `0.3333333333333333]}}`
+    expect ask("model")
+      == `{"type":"model","sequence":10,"is_training":false,"carries_weights":false,`
+        + `"move_limit":20,"moves_learned":2,"moves_skipped":0,"weights":{"bias":0.199,`
+        + `"windows":[0,0,0]}}`
+    expect ask("score")
+      == `{"type":"score","sequence":10,"first_day":2,"last_day":2,"ended_at":null,`
+        + `"training":{"moves":1,"predictions":2,"hits":2,"misses":0,"hit_rate":1,`
+        + `"mean_squared_error":98.01,"r_squared":0.019899999999999918},"paused":{"moves":0,`
+        + `"predictions":0,"hits":0,"misses":0,"hit_rate":null,"mean_squared_error":null,`
+        + `"r_squared":null},"dropped":0,"waiting":1}`
+    expect ask("score 1")
+      == `{"type":"score","sequence":10,"first_day":1,"last_day":1,"ended_at":5,`
+        + `"training":{"moves":1,"predictions":2,"hits":0,"misses":0,"hit_rate":null,`
+        + `"mean_squared_error":100,"r_squared":0},"paused":{"moves":0,"predictions":0,"hits":0,`
+        + `"misses":0,"hit_rate":null,"mean_squared_error":null,"r_squared":null},"dropped":0,`
+        + `"waiting":0}`
   })
 }
