@@ -1,8 +1,9 @@
 // The clients' protocol. A request is a line of words, and its reply is a line of JSON.
 import json
+import ./engine { Call }
 import ./model { MoveLimit }
 import ./score { Days }
-import ./state { Call, Report }
+import ./state { Report }
 
 const max_line_size = 256
 const default_depth = 10

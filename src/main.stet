@@ -6,8 +6,8 @@ import net
 import serving
 import system
 import server/state_machine
+import ./engine { Engine }
 import ./serve
-import ./state { Engine }
 
 data Options is cli.Cli {
   feed_port: net.Port,    // where the feed connects, on this machine
@@ -30,9 +30,9 @@ fn main() {
   options = cli.read<Options>("ofi")
   folder: Path = options.data?.path() else "data"
   with Engine = state_machine.new() {
-    state.run_engine(folder, () => {
+    engine.run(folder, () => {
       listen_and_serve(options)
-      state.save_for_later_builds()
+      engine.save_for_later_builds()
     })
   }
 }

@@ -4,8 +4,8 @@ import conns { Conns }
 import net
 import tasks
 import server/state_machine
+import ./engine { Call, Engine }
 import ./session { Ending, Role, Session }
-import ./state { Call, Engine }
 
 // Each port has its own places, so clients can't shut the feed out.
 const max_sessions_per_port = 200

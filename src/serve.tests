@@ -19,7 +19,7 @@ const client_port = 7002
 
 fn run_server() {
   with Engine = state_machine.new() {
-    state.run_engine("data", () => {
+    engine.run("data", () => {
       feeds = net.listen("127.0.0.1", feed_port)
       clients = net.listen("127.0.0.1", client_port)
       run(Listeners { feed: feeds.id(), clients: clients.id() })
@@ -352,7 +352,7 @@ test "a shutdown acknowledges all that's saved to a feed that's behind with its 
   }, run_server)
 
   with Engine = state_machine.new() {
-    state.run_engine("data", () => {
+    engine.run("data", () => {
       :model(saved) = state_machine.look_up(Engine, :model).value else panic("wrong report")
       expect 100_000 < saved.sequence < 200_000
       expect heard.acks() == List.filled_by(Int(saved.sequence), i => Ack(:unknown_order, i + 1))

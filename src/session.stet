@@ -1,8 +1,8 @@
 // What the server knows about one connection: the input that it hasn't answered yet, and whether it
 // may answer more.
 import ./client
+import ./engine { Call, Reply }
 import ./feed
-import ./state { Call, Reply }
 
 // Which port a peer connected to, and so which protocol it speaks.
 pub type Role = feed | client

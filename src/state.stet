@@ -1,25 +1,13 @@
 // Everything that's saved, and the commands and queries that the engine runs on it. A restart runs
 // the logged commands again, so they must depend only on the State.
 import bytes { Bytes }
-import error
 import json { Json }
 import sorted
-import tasks
-import server/state_machine
 import ./book { Book, Level, Top }
 import ./event { Message, Order, OrderId, Rejection }
 import ./flow { Window }
 import ./model { Model, MoveLimit, Vector }
 import ./score { Days, ScoreReport, Scoreboard }
-import ./snapshot { Stored }
-
-const last_snapshot_timeout = 20s
-
-pub shared port Engine =
-  state_machine.Machine<Stored, Command, Query, Answer, OutOfSequence, BoxedReport>
-
-pub type Call = state_machine.Call<Command, Query>
-pub type Reply = state_machine.Reply<Answer, OutOfSequence, BoxedReport>
 
 // A score is large, and without the box each of the feed's replies would take as much room.
 pub type BoxedReport = Box<Report>
@@ -66,39 +54,6 @@ pub fn State.without_orders(self) -> State {
 
 pub fn State.restore_orders(edit self, orders: [(OrderId, Order)]) -> Bool { @book.restore(orders) }
 
-// Loads what's saved in `folder`, and runs the Engine for as long as `serve` runs.
-pub fn run_engine(folder: Path, serve: concurrent fn() fails error.Error) {
-  state_machine.run(
-    Engine,
-    folder,
-    Stored.new,
-    config: state_machine.Config<Command> { may_grow: some(may_grow(_)) },
-    execute: (edit stored, command) => stored.state.execute(command),
-    look_up: (stored, query) => Box.of(
-      if stored.is_damaged { Report.damaged } else { stored.state.look_up(query) }
-    ),
-    serve: () => {
-      refuse_damaged_data()
-      serve()
-    },
-    precheck: (stored, command) => stored.state.precheck(command),
-  )
-}
-
-fn refuse_damaged_data() {
-  if state_machine.look_up(Engine, :model).value is not :damaged { return }
-  fail error.failed("the data is damaged: its orders don't make a book", :damaged, :app)
-}
-
-// Another build won't replay the log, so all of it has to be in a snapshot. The engine takes one as
-// it closes, but doesn't fail if it can't.
-pub fn save_for_later_builds() {
-  if tasks.uncanceled(last_snapshot_timeout, () => state_machine.snapshot_now(Engine)) { return }
-  fail error.other("""
-    the data couldn't be saved for a later build, but nothing that was acknowledged is lost. Once the disk works and has room, start this same build again, and stop it before you switch builds
-    """)
-}
-
 // ## Commands
 
 pub type Command = feed(Message) | pause | resume | reset | limit(MoveLimit) | carry(Bool)
@@ -107,16 +62,6 @@ pub Command is Bytes
 // A restart replays the very commands that were logged.
 pub proof fn commands_read_back(command: Command) {
   claim bytes.try_decode<Command>(bytes.encode(command)) == command
-}
-
-// When memory is short the engine refuses just these, so the book can always be emptied. A modify
-// can add a price level. All else that a command adds to, such as a window, has a small bound.
-fn may_grow(command: Command) -> Bool {
-  :feed(message) = command else return false
-  match message.event {
-    :add(_, _) | :modify(_, _, _) => true
-    :cancel(_) | :trade(_, _) | :clear => false
-  }
 }
 
 pub type Answer = handled(sequence: u64, rejection: Rejection?) | report(BoxedReport)
@@ -284,7 +229,7 @@ pub fn State.execute(edit self, command: Command) -> Answer fails OutOfSequence 
 }
 
 // The engine calls this first, so that a message that's out of sequence isn't logged.
-fn State.precheck(self, command: Command) fails OutOfSequence {
+pub fn State.precheck(self, command: Command) fails OutOfSequence {
   claim never panics
 
   // It refuses just what `execute` would, and for the same reason.

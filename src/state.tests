@@ -1,5 +1,6 @@
 import random
 import ./event { Event, Price, Side }
+import ./snapshot { Stored }
 import ./support/plain_market { PlainBook, add, plain_contribution, random_events }
 import ./support/plain_scores { expect_same_score }
 import ./support/plain_server { PlainServer }
