@@ -2,8 +2,8 @@
 import json
 import ./engine { Call }
 import ./model { MoveLimit }
+import ./reports { Report }
 import ./score { Days }
-import ./state { Report }
 
 const max_line_size = 256
 const default_depth = 10

@@ -3,8 +3,9 @@
 import error
 import tasks
 import server/state_machine
+import ./reports { BoxedReport, Query, Report }
 import ./snapshot { Stored }
-import ./state { Answer, BoxedReport, Command, OutOfSequence, Query, Report }
+import ./state { Answer, Command, OutOfSequence }
 
 const last_snapshot_timeout = 20s
 

@@ -1,16 +1,13 @@
 // Everything that's saved, and the commands and queries that the engine runs on it. A restart runs
 // the logged commands again, so they must depend only on the State.
 import bytes { Bytes }
-import json { Json }
 import sorted
-import ./book { Book, Level, Top }
+import ./book { Book, Top }
 import ./event { Message, Order, OrderId, Rejection }
 import ./flow { Window }
 import ./model { Model, MoveLimit, Vector }
-import ./score { Days, ScoreReport, Scoreboard }
-
-// A score is large, and without the box each of the feed's replies would take as much room.
-pub type BoxedReport = Box<Report>
+import ./reports { BoxedReport, Query, Report }
+import ./score { Scoreboard }
 
 pub type State {
   sequence: u64 = 0,  // The number of the last message that was accepted or rejected.
@@ -348,38 +345,6 @@ spec fn half_ticks_moved(before: Top, after: Top) -> Int {
 
 // ## Queries
 
-// A score with no days is today's.
-pub type Query = book(depth: Size) | imbalances | prediction | model | score(Days?)
-
-// Each report says which message it's as of, so that a client can line them up.
-pub type Report =
-  | book(BookReport)
-  | imbalances(ImbalancesReport)
-  | prediction(PredictionReport)
-  | model(ModelReport)
-  | score(ScoreReport)
-  | no_such_day
-  | damaged  // The server then doesn't start, so no client sees this.
-
-pub Report is Json { tag = :member("type") }
-
-pub data BookReport { sequence: u64, bids: List<Level>, asks: List<Level> }
-pub data ImbalancesReport { sequence: u64, windows: List<WindowReport> }
-pub data WindowReport { length: Int, events: Size, imbalance: Int }
-
-pub data ModelReport {
-  sequence: u64,
-  is_training: Bool,
-  carries_weights: Bool,
-  move_limit: MoveLimit,
-  moves_learned: Int,
-  moves_skipped: Int,
-  weights: Vector,
-}
-
-pub data PredictionReport { sequence: u64, mid: F64?, next_change: F64?, features: Vector? }
-pub PredictionReport is Json { writes_null = true }
-
 pub fn State.look_up(self, query: Query) -> Report {
   claim never panics
 
@@ -445,40 +410,15 @@ pub fn State.look_up(self, query: Query) -> Report {
     }
   }
 
-  sequence = @sequence
   match query {
-    :book(depth) => {
-      :book(BookReport {
-        sequence,
-        bids: @book.levels(:bid, depth),
-        asks: @book.levels(:ask, depth),
-      })
-    }
-    :imbalances => {
-      windows = @windows.map(window => WindowReport {
-        length: window.length,
-        events: window.contributions.size,
-        imbalance: window.imbalance,
-      })
-
-      :imbalances(ImbalancesReport { sequence, windows })
-    }
+    :book(depth) => reports.of_book(@book, depth, @sequence)
+    :imbalances => reports.of_windows(@windows, @sequence)
     :prediction => {
       top = @book.top()
-      known = features(@windows, top)
-      next_change = known.map(vector => @model.predict(vector))
-      :prediction(PredictionReport { sequence, mid: top.mid(), next_change, features: known })
+      reports.of_prediction(@model, top, features(@windows, top), @sequence)
     }
-    :model => :model(ModelReport {
-      sequence,
-      is_training: @model.is_training,
-      carries_weights: @model.carries_weights,
-      move_limit: @model.move_limit,
-      moves_learned: @model.moves_learned,
-      moves_skipped: @model.moves_skipped,
-      weights: @model.weights,
-    })
-    :score(days) => :score(@scoreboard.report(days, sequence) else return :no_such_day)
+    :model => reports.of_model(@model, @sequence)
+    :score(days) => reports.of_score(@scoreboard, days, @sequence)
   }
 }
 

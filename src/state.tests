@@ -1,5 +1,7 @@
 import random
 import ./event { Event, Price, Side }
+import ./reports { WindowReport }
+import ./score { Days, ScoreReport }
 import ./snapshot { Stored }
 import ./support/plain_market { PlainBook, add, plain_contribution, random_events }
 import ./support/plain_scores { expect_same_score }

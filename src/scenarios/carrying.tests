@@ -2,8 +2,8 @@
 import json
 import server/scenarios
 import ../event { Event }
+import ../reports { ModelReport, Report }
 import ../score { ScoreReport, TallyReport }
-import ../state { ModelReport, Report }
 import ../support/driver { Stop, ask, ask_score, bias, replay, restart, send, with_server }
 import ../support/messages { Ack, opening }
 import ../support/plain_market { add }

@@ -8,11 +8,12 @@ import server/scenarios {
 }
 import ../client
 import ../event { Event, Message }
+import ../reports { Query }
+import ../score { Days }
+import ../state { Command, State }
 import ../support/driver { Stop, ask, replay, restart, with_server }
 import ../support/messages { Ack, numbered, opening }
 import ../support/plain_market { SmallEvent, add, random_events }
-import ../score { Days }
-import ../state { Command, Query, State }
 
 with scenarios
 
