@@ -2,8 +2,9 @@
 import json
 import ./engine { Call }
 import ./model { MoveLimit }
-import ./reports { Report }
+import ./reports { Query, Report }
 import ./score { Days }
+import ./state { Command }
 
 const max_line_size = 256
 const default_depth = 10
@@ -38,21 +39,33 @@ pub fn take_request(edit input: List<u8>) -> Request {
 }
 
 fn parse(line: [u8]) -> Call? {
-  match (try line.utf8()).words().list() {
-    ["book"] => :look_up(:book(default_depth))
-    ["book", depth] => :look_up(:book(try Depth.of(try depth.parse_digits(10))))
-    ["imbalances"] => :look_up(:imbalances)
-    ["prediction"] => :look_up(:prediction)
-    ["model"] => :look_up(:model)
-    ["score"] => :look_up(:score(none))
-    ["score", day] => :look_up(:score(try parse_days(day, day)))
-    ["score", first, last] => :look_up(:score(try parse_days(first, last)))
-    ["pause"] => :execute(:pause)
-    ["resume"] => :execute(:resume)
-    ["reset"] => :execute(:reset)
-    ["limit", ticks] => :execute(:limit(try MoveLimit.of(try ticks.parse_digits(10))))
-    ["carry", "on"] => :execute(:carry(true))
-    ["carry", "off"] => :execute(:carry(false))
+  words = (try line.utf8()).words().list()
+  if parse_query(words) is some(query) { return :look_up(:report(query)) }
+  :execute(try parse_command(words))
+}
+
+fn parse_query(words: [Str]) -> Query? {
+  match words {
+    ["book"] => :book(default_depth)
+    ["book", depth] => :book(try Depth.of(try depth.parse_digits(10)))
+    ["imbalances"] => :imbalances
+    ["prediction"] => :prediction
+    ["model"] => :model
+    ["score"] => :score(none)
+    ["score", day] => :score(try parse_days(day, day))
+    ["score", first, last] => :score(try parse_days(first, last))
+    else => none
+  }
+}
+
+fn parse_command(words: [Str]) -> Command? {
+  match words {
+    ["pause"] => :pause
+    ["resume"] => :resume
+    ["reset"] => :reset
+    ["limit", ticks] => :limit(try MoveLimit.of(try ticks.parse_digits(10)))
+    ["carry", "on"] => :carry(true)
+    ["carry", "off"] => :carry(false)
     else => none
   }
 }

@@ -3,17 +3,21 @@
 import error
 import tasks
 import server/state_machine
-import ./reports { BoxedReport, Query, Report }
+import ./reports { BoxedReport, Query }
 import ./snapshot { Stored }
 import ./state { Answer, Command, OutOfSequence }
 
 const last_snapshot_timeout = 20s
 
 pub shared port Engine =
-  state_machine.Machine<Stored, Command, Query, Answer, OutOfSequence, BoxedReport>
+  state_machine.Machine<Stored, Command, Question, Answer, OutOfSequence, Finding>
 
-pub type Call = state_machine.Call<Command, Query>
-pub type Reply = state_machine.Reply<Answer, OutOfSequence, BoxedReport>
+pub type Call = state_machine.Call<Command, Question>
+pub type Reply = state_machine.Reply<Answer, OutOfSequence, Finding>
+
+// Clients ask for reports. Only `run` asks about damage, before any client can connect.
+pub type Question = report(Query) | is_damaged
+pub type Finding = report(BoxedReport) | is_damaged(Bool)
 
 // Loads what's saved in `folder`, and runs the Engine for as long as `serve` runs.
 pub fn run(folder: Path, serve: concurrent fn() fails error.Error) {
@@ -23,9 +27,7 @@ pub fn run(folder: Path, serve: concurrent fn() fails error.Error) {
     Stored.new,
     config: state_machine.Config<Command> { may_grow: some(may_grow(_)) },
     execute: (edit stored, command) => stored.state.execute(command),
-    look_up: (stored, query) => Box.of(
-      if stored.is_damaged { Report.damaged } else { stored.state.look_up(query) }
-    ),
+    look_up: look_up,
     serve: () => {
       refuse_damaged_data()
       serve()
@@ -44,8 +46,16 @@ fn may_grow(command: Command) -> Bool {
   }
 }
 
+fn look_up(stored: Stored, question: Question) -> Finding {
+  match question {
+    :report(query) => :report(Box.of(stored.state.look_up(query)))
+    :is_damaged => :is_damaged(stored.is_damaged)
+  }
+}
+
+// The engine gives a row no way to fail as it's loaded, so this asks afterward.
 fn refuse_damaged_data() {
-  if state_machine.look_up(Engine, :model).value is not :damaged { return }
+  if state_machine.look_up(Engine, :is_damaged) is :is_damaged(false) { return }
   fail error.failed("the data is damaged: its orders don't make a book", :damaged, :app)
 }
 

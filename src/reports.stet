@@ -16,7 +16,6 @@ pub type Report =
   | model(ModelReport)
   | score(ScoreReport)
   | no_such_day
-  | damaged  // The server then doesn't start, so no client sees this.
 
 pub Report is Json { tag = :member("type") }
 

@@ -353,7 +353,8 @@ test "a shutdown acknowledges all that's saved to a feed that's behind with its 
 
   with Engine = state_machine.new() {
     engine.run("data", () => {
-      :model(saved) = state_machine.look_up(Engine, :model).value else panic("wrong report")
+      :report(found) = state_machine.look_up(Engine, :report(:model)) else panic("no report")
+      :model(saved) = found.value else panic("wrong report")
       expect 100_000 < saved.sequence < 200_000
       expect heard.acks() == List.filled_by(Int(saved.sequence), i => Ack(:unknown_order, i + 1))
     })

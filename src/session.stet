@@ -98,7 +98,8 @@ fn encode_reply(role: Role, reply: Reply) -> List<u8> {
     :answered(:handled(sequence, some(reason))) => feed.encode_ack(:rejected(reason), sequence)
     :refused(:duplicate(last)) => feed.encode_ack(:duplicate, last)
     :refused(:gap(last)) => feed.encode_ack(:gap, last)
-    :answered(:report(report)) | :looked_up(report) => client.encode_report(report.value)
+    :answered(:report(report)) | :looked_up(:report(report)) => client.encode_report(report.value)
+    :looked_up(:is_damaged(_)) => panic("a session only asks for reports")
     :failed(_) => unavailable_reply(role)
   }
 }

@@ -3,7 +3,7 @@ test "a session doesn't read while it has requests to answer or replies to send"
   session.receive("model\nmod")
   expect session.is_behind()
 
-  expect session.take_batch().calls == [:look_up(:model)]
+  expect session.take_batch().calls == [:look_up(:report(:model))]
   expect not session.is_behind()
 
   session.held_replies = copy "a reply\n".bytes
