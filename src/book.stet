@@ -34,68 +34,6 @@ pub type Book { pub readonly orders: Orders, bids: Totals, asks: Totals }
   claim totals_agree(@bids, @orders, :bid) and totals_agree(@asks, @orders, :ask)
   claim @orders.size <= max_orders
 
-// Only the orders are saved. Loading adds them again, which rebuilds the totals.
-pub Book is Bytes
-
-pub Book is StandIn {
-  fn stand_in(self) -> List<(OrderId, Order)> { @orders.map((id, order) => (id, order)) }
-
-  fn from_stand_in(take orders: List<(OrderId, Order)>) -> Book? {
-    claim never panics except [sorted.SortedMap.count_one_more]
-
-    // The orders of any book are loaded, all of them.
-    claim every saved: Book {
-      if lists(orders, saved.orders) { result is some(book) and lists(orders, book.orders) }
-    }
-
-    var book = Book.new()
-    spec var done = 0
-    for (id, order) in orders {
-      invariant done <= orders.size and lists(orders[..done], book.orders)
-
-      book.apply(:add(id, order)) catch _ { return none }
-      spec done += 1
-    }
-
-    book
-  }
-}
-
-// **Saving and loading** gives back the same orders, and so, by Book's claims, the same levels.
-pub proof fn books_read_back(book: Book) {
-  claim bytes.try_decode<List<(OrderId, Order)>>(bytes.encode(book.stand_in())) is some(saved)
-    and Book.from_stand_in(saved) is some(loaded)
-    and loaded.orders == book.orders
-}
-
-// Returns the orders from position `from` up to `to`, so that a book can be saved in parts.
-pub fn Book.saved_orders(self, from: Size, to: Size) -> List<(OrderId, Order)> {
-  require from <= to <= @orders.size
-  claim result == @listed()[from..to]
-
-  List.filled_by(to - from, i => (@orders.key_at(from + i), @orders.value_at(from + i)))
-}
-
-// Adds the next part of a saved book. Returns false if any of its orders is rejected.
-pub fn Book.restore(edit self, orders: [(OrderId, Order)]) -> Bool {
-  claim never panics except [sorted.SortedMap.count_one_more]
-
-  // However a book was cut into parts, each part in turn is loaded, all of it.
-  claim if result { @listed() == old @listed() + orders }
-  claim every saved: Book {
-    if (old @listed() + orders).is_prefix_of(saved.listed()) { result }
-  }
-
-  spec before = @listed()
-  for done, (id, order) in orders {
-    invariant @listed() == before + orders[..done]
-
-    @apply(:add(id, order)) catch _ { return false }
-  }
-
-  true
-}
-
 pub fn Book.new() -> Book {
   Book { orders: Map(), bids: SortedMap.new(), asks: SortedMap.new() }
 }
@@ -246,6 +184,66 @@ fn change_total(edit totals: Totals, price: Price, change: Int) {
   _ = if total == 0 { totals.remove(price) } else { totals.put(price, total) }
 }
 
+// ## Saving and loading
+
+// Only the orders are saved, and snapshot.stet saves them in parts. This returns those from
+// position `from` up to `to`.
+pub fn Book.saved_orders(self, from: Size, to: Size) -> List<(OrderId, Order)> {
+  require from <= to <= @orders.size
+  claim result == @listed()[from..to]
+
+  List.filled_by(to - from, i => (@orders.key_at(from + i), @orders.value_at(from + i)))
+}
+
+// Adds the next part of a saved book, which rebuilds the totals. Returns false if any of its orders
+// is rejected.
+pub fn Book.restore(edit self, orders: [(OrderId, Order)]) -> Bool {
+  claim never panics except [sorted.SortedMap.count_one_more]
+
+  // However a book was cut into parts, each part in turn is loaded, all of it.
+  claim if result { @listed() == old @listed() + orders }
+  claim every saved: Book {
+    if (old @listed() + orders).is_prefix_of(saved.listed()) { result }
+  }
+
+  spec before = @listed()
+  for done, (id, order) in orders {
+    invariant @listed() == before + orders[..done]
+
+    @apply(:add(id, order)) catch _ { return false }
+  }
+
+  true
+}
+
+// Inside a State, a book is written whole, as a single part. Earlier builds saved all their orders
+// that way, and their data still has to open. This build only uses it for the empty book that's in
+// a snapshot's first row.
+pub Book is Bytes
+
+pub Book is StandIn {
+  fn stand_in(self) -> List<(OrderId, Order)> { @saved_orders(0, @orders.size) }
+
+  fn from_stand_in(take orders: List<(OrderId, Order)>) -> Book? {
+    claim never panics except [sorted.SortedMap.count_one_more]
+
+    // The orders of any book are loaded, all of them.
+    claim every saved: Book {
+      if orders == saved.listed() { result is some(book) and book.listed() == orders }
+    }
+
+    var book = Book.new()
+    if book.restore(orders) { book } else { none }
+  }
+}
+
+// **Saved whole,** a book gives back the same orders, and so, by Book's claims, the same levels.
+pub proof fn books_read_back(book: Book) {
+  claim bytes.try_decode<List<(OrderId, Order)>>(bytes.encode(book.stand_in())) is some(saved)
+    and Book.from_stand_in(saved) is some(loaded)
+    and loaded.orders == book.orders
+}
+
 // ## The terms of the claims
 
 spec fn is_at(order: Order, side: Side, price: Price) -> Bool {
@@ -360,9 +358,4 @@ spec fn order_after(event: Event, id: OrderId, before: Order?) -> Order? {
 
 pub spec fn Book.listed(self) -> [(OrderId, Order)] {
   @orders.entry_list().map(entry => (entry.key, entry.value))
-}
-
-spec fn lists(saved: [(OrderId, Order)], orders: Orders) -> Bool {
-  saved.size == orders.size
-    and every i, entry in orders.entry_list() { saved[i] == (entry.key, entry.value) }
 }

@@ -21,8 +21,8 @@ pub type State {
 
 pub State is Bytes
 
-// **Saving and loading** gives back the same windows, and every bit of the model. The book is saved
-// through a stand-in, so it has a proof of its own, and putting the parts together is only tested.
+// **Saving and loading** gives back the same windows, and every bit of the model. The book's orders
+// and the scores have proofs of their own, and putting the parts together is only tested.
 pub proof fn parts_read_back(state: State) {
   claim bytes.try_decode<[Window; 3]>(bytes.encode(state.windows)) == state.windows
   claim bytes.try_decode<Model>(bytes.encode(state.model)) is some(loaded)
