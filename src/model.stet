@@ -69,8 +69,7 @@ pub fn Model.is_within_limit(self, half_ticks: Int) -> Bool {
 // price. That's none if it emptied a side of the book, and then the pending predictions never get
 // an answer.
 pub fn Model.observe(edit self, features: Vector, half_ticks: Int?) {
-  claim @is_training == old @is_training and @move_limit == old @move_limit
-  claim @carries_weights == old @carries_weights
+  claim @settings() == old @settings()
   claim if not @is_training { identical(@weights, old @weights) }
 
   // During training, it learns from each move that's within the limit, and skips each larger one.
@@ -103,8 +102,7 @@ pub fn Model.observe(edit self, features: Vector, half_ticks: Int?) {
 // The predictions since the last move will never get an answer. The weights go too unless they're
 // carried, or training is paused, when nothing in the feed may change them.
 pub fn Model.end_day(edit self) {
-  claim @is_training == old @is_training and @move_limit == old @move_limit
-  claim @carries_weights == old @carries_weights
+  claim @settings() == old @settings()
   claim if @is_training and not @carries_weights {
     @knows_same_as(Model.new())
   } else {
@@ -115,15 +113,13 @@ pub fn Model.end_day(edit self) {
 }
 
 pub fn Model.set_training(edit self, is_training: Bool) {
-  claim @is_training == is_training and @move_limit == old @move_limit and @knows_same_as(old self)
-  claim @carries_weights == old @carries_weights
+  claim identical(self, Model { ..old self, is_training })
 
   @is_training = is_training
 }
 
 pub fn Model.set_move_limit(edit self, move_limit: MoveLimit) {
-  claim @move_limit == move_limit and @is_training == old @is_training and @knows_same_as(old self)
-  claim @carries_weights == old @carries_weights
+  claim identical(self, Model { ..old self, move_limit })
 
   @move_limit = move_limit
 }
@@ -136,28 +132,27 @@ pub fn Model.set_carrying(edit self, carries_weights: Bool) {
 
 // Forgets all that it has learned. It keeps its settings, so a paused model stays paused.
 pub fn Model.reset(edit self) {
-  claim @is_training == old @is_training and @move_limit == old @move_limit
-  claim @carries_weights == old @carries_weights
-  claim @knows_same_as(Model.new())
+  claim @settings() == old @settings() and @knows_same_as(Model.new())
 
-  self = Model {
-    ..Model.new(),
-    is_training: @is_training,
-    move_limit: @move_limit,
-    carries_weights: @carries_weights,
-  }
+  @weights = zero
+  @moves_learned = 0
+  @moves_skipped = 0
+  @pending = Pending {}
 }
 
 // ## The terms of the claims
 
-// They have the same weights, counts of moves and pending predictions.
+// What clients set. All of a Model's other fields are what it knows.
+pub spec data Settings { is_training: Bool, move_limit: MoveLimit, carries_weights: Bool }
+
+pub spec fn Model.settings(self) -> Settings {
+  Settings { is_training: @is_training, move_limit: @move_limit, carries_weights: @carries_weights }
+}
+
+// They differ in nothing but their settings.
 pub spec fn Model.knows_same_as(self, other: Model) -> Bool {
-  identical(self, Model {
-    ..other,
-    is_training: @is_training,
-    move_limit: @move_limit,
-    carries_weights: @carries_weights,
-  })
+  Settings { is_training, move_limit, carries_weights } = @settings()
+  identical(self, Model { ..other, is_training, move_limit, carries_weights })
 }
 
 pub spec fn has_learned_just_if(is_lesson: Bool, before: Model, after: Model) -> Bool {

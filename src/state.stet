@@ -5,7 +5,7 @@ import sorted
 import ./book { Book, Top }
 import ./event { Message, Order, OrderId, Rejection }
 import ./flow { Window }
-import ./model { Model, MoveLimit, Vector }
+import ./model { Model, MoveLimit, Settings, Vector }
 import ./reports { BoxedReport, Query, Report }
 import ./score { Scoreboard }
 
@@ -185,29 +185,12 @@ pub fn State.execute(edit self, command: Command) -> Answer fails OutOfSequence 
       and identical(report.value, @look_up(:model))
   }
 
-  // A pause or a resume sets the switch and forgets nothing. A reset does the opposite.
-  claim if command is :pause { not @model.is_training and @model.knows_same_as(old @model) }
-  claim if command is :resume { @model.is_training and @model.knows_same_as(old @model) }
-  claim if command is :reset {
-    @model.is_training == old @model.is_training and @model.knows_same_as(Model.new())
-  }
+  // **Settings.** Each is changed only by its own command.
+  claim @model.settings() == settings_after(command, old @model.settings())
 
-  // Only `limit` changes the limit, and it changes nothing else.
-  claim if command is :limit(ticks) {
-    @model.move_limit == ticks
-      and @model.is_training == old @model.is_training
-      and @model.knows_same_as(old @model)
-  } else {
-    @model.move_limit == old @model.move_limit
-  }
-
-  // Only `carry` changes whether the weights are carried, and it changes nothing else.
-  claim if command is :carry(is_on) {
-    @model.carries_weights == is_on
-      and @model.is_training == old @model.is_training
-      and @model.knows_same_as(old @model)
-  } else {
-    @model.carries_weights == old @model.carries_weights
+  // A reset forgets all that the model knows, and a client's other commands forget nothing.
+  claim if command is not :feed(_) {
+    @model.knows_same_as(if command is :reset { Model.new() } else { old @model })
   }
 
   match command {
@@ -235,6 +218,16 @@ pub fn State.precheck(self, command: Command) fails OutOfSequence {
   claim if fails :gap(last) { last == @sequence and not has_been_handled(command, last) }
 
   if command is :feed(message) { @check_sequence(message) }
+}
+
+spec fn settings_after(command: Command, settings: Settings) -> Settings {
+  match command {
+    :pause => Settings { ..settings, is_training: false }
+    :resume => Settings { ..settings, is_training: true }
+    :limit(ticks) => Settings { ..settings, move_limit: ticks }
+    :carry(is_on) => Settings { ..settings, carries_weights: is_on }
+    :feed(_) | :reset => settings
+  }
 }
 
 spec fn is_due(command: Command, last: u64) -> Bool {
