@@ -1,6 +1,8 @@
 // The feed's binary format. README.md has the layout, in which every number is big-endian.
 must not panic
 
+part proofs/feed
+
 import ./event { Event, Message, Order, Quantity, Rejection, Side }
 
 // A frame's first byte gives its kind, and so its size. None of these can begin HTTP, TLS or STUN,
@@ -19,31 +21,6 @@ fn kind_of(code: u8) -> Kind? {
 
 // Returns the size of a frame that begins with this byte, or none if no frame does.
 pub fn frame_size(first_byte: u8) -> Size? { kind_of(first_byte)?.size }
-
-// The table in README.md.
-spec fn layout(message: Message) -> [u8] {
-  sequence = big_endian_bytes(message.sequence, 8)
-  match message.event {
-    :add(id, order) => {
-      [1]
-        + sequence
-        + big_endian_bytes(id, 8)
-        + [if order.side is :bid { 0 } else { 1 }]
-        + big_endian_bytes(order.price, 4)
-        + big_endian_bytes(order.quantity, 4)
-    }
-    :modify(id, price, quantity) => {
-      [2]
-        + sequence
-        + big_endian_bytes(id, 8)
-        + big_endian_bytes(price, 4)
-        + big_endian_bytes(quantity, 4)
-    }
-    :cancel(id) => [3] + sequence + big_endian_bytes(id, 8)
-    :trade(id, quantity) => [4] + sequence + big_endian_bytes(id, 8) + big_endian_bytes(quantity, 4)
-    :clear => [5] + sequence
-  }
-}
 
 pub fn encode(message: Message) -> List<u8> {
   claim result == layout(message)
@@ -103,30 +80,6 @@ pub fn decode(frame: [u8]) -> Message? {
   }
 
   Message { sequence: try frame.be64(1), event }
-}
-
-// A frame has no bytes but its fields', and each number has only one spelling.
-proof fn is_its_fields(frame: [u8], kind: Kind) {
-  require frame.size == kind.size
-  claim if kind is :add {
-    frame == frame[..17] + [frame[17]] + frame[18..22] + frame[22..26]
-  }
-
-  claim if kind is :modify { frame == frame[..17] + frame[17..21] + frame[21..25] }
-  claim if kind is :trade { frame == frame[..17] + frame[17..21] }
-  claim spells_u64(frame, 1) and spells_u64(frame, 9)
-  claim spells_u32(frame, 17)
-    and spells_u32(frame, 18)
-    and spells_u32(frame, 21)
-    and spells_u32(frame, 22)
-}
-
-spec fn spells_u64(frame: [u8], at: Int) -> Bool {
-  at + 8 > frame.size or frame[at..at + 8] == big_endian_bytes(big_endian(frame[at..at + 8]), 8)
-}
-
-spec fn spells_u32(frame: [u8], at: Int) -> Bool {
-  at + 4 > frame.size or frame[at..at + 4] == big_endian_bytes(big_endian(frame[at..at + 4]), 4)
 }
 
 fn side_at(frame: [u8], at: Size) -> Side? {
@@ -212,4 +165,31 @@ pub fn encode_ack(status: Status, last_saved: u64) -> List<u8> {
   var ack: List<u8> = [status_code(status)]
   ack.put_be64(last_saved)
   ack
+}
+
+// ## The terms of the claims
+
+// The table in README.md.
+spec fn layout(message: Message) -> [u8] {
+  sequence = big_endian_bytes(message.sequence, 8)
+  match message.event {
+    :add(id, order) => {
+      [1]
+        + sequence
+        + big_endian_bytes(id, 8)
+        + [if order.side is :bid { 0 } else { 1 }]
+        + big_endian_bytes(order.price, 4)
+        + big_endian_bytes(order.quantity, 4)
+    }
+    :modify(id, price, quantity) => {
+      [2]
+        + sequence
+        + big_endian_bytes(id, 8)
+        + big_endian_bytes(price, 4)
+        + big_endian_bytes(quantity, 4)
+    }
+    :cancel(id) => [3] + sequence + big_endian_bytes(id, 8)
+    :trade(id, quantity) => [4] + sequence + big_endian_bytes(id, 8) + big_endian_bytes(quantity, 4)
+    :clear => [5] + sequence
+  }
 }

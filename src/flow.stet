@@ -29,21 +29,6 @@ pub fn contribution(before: Top, after: Top) -> Int {
   pressure(:bid, before.bid, after.bid) - pressure(:ask, before.ask, after.ask)
 }
 
-spec fn only_if(condition: Bool, quantity: Int) -> Int {
-  if condition { quantity } else { 0 }
-}
-
-spec fn inflow(side: Side, before: Level?, after: Level?) -> Int {
-  only_if(rank(side, after) >= rank(side, before), after?.quantity else 0)
-    - only_if(rank(side, after) <= rank(side, before), before?.quantity else 0)
-}
-
-// A better price has a higher rank.
-spec fn rank(side: Side, best: Level?) -> Int {
-  level = best else return -(1 << 32)
-  if side is :bid { Int(level.price) } else { -Int(level.price) }
-}
-
 // The quantity that joined one side's best level, or minus the quantity that left it.
 fn pressure(side: Side, before: Level?, after: Level?) -> Int {
   proved require book.fits(before) and book.fits(after)
@@ -88,6 +73,23 @@ pub fn Window.clear(edit self) {
   claim is_emptied(old self, self)
 
   self = Window.new(@length)
+}
+
+// ## The terms of the claims
+
+spec fn only_if(condition: Bool, quantity: Int) -> Int {
+  if condition { quantity } else { 0 }
+}
+
+spec fn inflow(side: Side, before: Level?, after: Level?) -> Int {
+  only_if(rank(side, after) >= rank(side, before), after?.quantity else 0)
+    - only_if(rank(side, after) <= rank(side, before), before?.quantity else 0)
+}
+
+// A better price has a higher rank.
+spec fn rank(side: Side, best: Level?) -> Int {
+  level = best else return -(1 << 32)
+  if side is :bid { Int(level.price) } else { -Int(level.price) }
 }
 
 pub spec fn is_emptied(before: Window, after: Window) -> Bool {
