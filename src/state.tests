@@ -2,7 +2,7 @@ import random
 import ./event { Event, Price, Side }
 import ./reports { WindowReport }
 import ./score { Days, ScoreReport }
-import ./snapshot { Stored }
+import ./snapshot { saved_and_loaded }
 import ./support/plain_market { PlainBook, add, plain_contribution, random_events }
 import ./support/plain_scores { expect_same_score }
 import ./support/plain_server { PlainServer }
@@ -228,27 +228,6 @@ test "with carrying off, each day is learned and scored as on a new server" (see
     expect used.score(none) == ScoreReport { ..first_day, first_day: today, last_day: today }
     expect used.accepts(:clear)
   }
-}
-
-fn saved_and_loaded(state: State) -> State {
-  var saved = Stored.new(), loaded = Stored.new()
-  saved.state = state
-  saved.each_row(row => {
-    loaded.restore(bytes.try_decode<snapshot.SavedRow>(bytes.encode(row)) else panic("a bad row"))
-  })
-
-  expect not loaded.is_damaged
-  loaded.state
-}
-
-test "a book of any size is saved in small rows, and comes back with its orders in their order" {
-  var saved = Stored.new()
-  for i in 0..each(0, 1, 999, 1000, 1001, 2000, 2500) {
-    expect saved.state.accepts(add(u64(i), :bid, u32(i % 7), 1))
-  }
-
-  saved.each_row(row => { expect bytes.encode(row).size < 32_000 })
-  expect saved_and_loaded(saved.state).book.stand_in() == saved.state.book.stand_in()
 }
 
 test "a state that's saved and loaded after each command goes on just as the original does" (
