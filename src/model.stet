@@ -30,9 +30,12 @@ pub fn features(imbalances: [Int; 3], depth: Int) -> Vector {
   Vector { bias: 1.0, windows }
 }
 
-// The predictions since the mid price last moved. The next move is the answer to all of them, and
-// these two sums are enough to give the gradient of their squared error.
-data Pending { count: Int = 0, features: Vector = zero, features_by_prediction: Vector = zero }
+// What training needs of the predictions since the mid price last moved. The next move is the
+// answer to all of them, and these two sums are enough to give the gradient of their squared error.
+//
+// score.stet's Waiting keeps other sums of the same predictions, to score them. The two only cover
+// different ones in data from before the scores, whose predictions are here and not there.
+data GradientSums { count: Int = 0, features: Vector = zero, features_by_prediction: Vector = zero }
 
 // The largest move that's learned, in ticks. A larger one says nothing about order flow.
 pub type MoveLimit = u32 where it > 0
@@ -44,7 +47,7 @@ pub type Model {
   pub readonly is_training: Bool = true,
   pub readonly move_limit: MoveLimit = 50,
   pub readonly carries_weights: Bool = true,  // from one day to the next
-  pending: Pending = Pending {},
+  pending: GradientSums = GradientSums {},
 }
 
 pub Model is Bytes
@@ -85,7 +88,7 @@ pub fn Model.observe(edit self, features: Vector, half_ticks: Int?) {
   @pending.features_by_prediction += features * @predict(features)
   if half_ticks == 0 { return }
 
-  answered = replace(edit @pending, Pending {})
+  answered = replace(edit @pending, GradientSums {})
   if not @is_training { return }
   moved = half_ticks else return
   if not @is_within_limit(moved) {
@@ -106,10 +109,10 @@ pub fn Model.end_day(edit self) {
   claim if @is_training and not @carries_weights {
     @knows_same_as(Model.new())
   } else {
-    identical(self, Model { ..old self, pending: Pending {} })
+    identical(self, Model { ..old self, pending: GradientSums {} })
   }
 
-  if @is_training and not @carries_weights { @reset() } else { @pending = Pending {} }
+  if @is_training and not @carries_weights { @reset() } else { @pending = GradientSums {} }
 }
 
 pub fn Model.set_training(edit self, is_training: Bool) {
@@ -137,7 +140,7 @@ pub fn Model.reset(edit self) {
   @weights = zero
   @moves_learned = 0
   @moves_skipped = 0
-  @pending = Pending {}
+  @pending = GradientSums {}
 }
 
 // ## The terms of the claims
@@ -165,4 +168,4 @@ pub spec fn has_skipped_just_if(is_freak: Bool, before: Model, after: Model) -> 
 }
 
 // No prediction is waiting, so nothing from before now will be trained on.
-pub spec fn Model.awaits_nothing(self) -> Bool { identical(@pending, Pending {}) }
+pub spec fn Model.awaits_nothing(self) -> Bool { identical(@pending, GradientSums {}) }

@@ -5,8 +5,9 @@ import json { Json }
 
 const max_ended_days = 1000
 
-// The predictions since the mid price last moved. There can be any number of them, so this keeps
-// just enough to score them against any move.
+// What scoring needs of the predictions since the mid price last moved. There can be any number of
+// them, so this keeps just enough to score them against any move. Training needs other sums, which
+// are in model.stet's GradientSums. Data from before the scores has only those.
 type Waiting {
   count: u64 = 0,
   rises: u64 = 0,

@@ -114,7 +114,7 @@ fn Server.answer_requests(edit self) {
 
 // If the connection has no room for the replies, this is called again once it has.
 fn Server.send_replies(edit self, key: Int) {
-  edit session = @sessions.get(key) else panic("replies are only sent to an open session")
+  edit session = @session(key)
   if @sockets.send(key, session.held_replies) is not :full { session.held_replies = [] }
   @sockets.pause(key, session.is_behind())
 
