@@ -1,33 +1,81 @@
 # Order flow imbalance predictor
 
-A server to run beside a replayed market feed. It keeps a limit order book, measures order-flow imbalance over the last 10, 100 and 1,000 events, and trains a linear model online to predict the next move of the mid price. It scores those predictions, day by day. All of that survives a restart.
+This is a server for studying short-term price moves. You replay recorded days of a market feed into it, and it tells you how well order flow predicted the price on each of them.
 
-## Running it
+It keeps a limit order book, and measures order-flow imbalance, which is the pressure at the best bid less that at the best ask, over the last 10, 100 and 1,000 events. From those it trains a linear model online to predict the next move of the mid price, and it scores the predictions day by day. All of that survives a restart. The rules of the book, the windows and the scores' counts are [proved](#whats-proved), while the model's arithmetic, the network and restarts are [only tested](#whats-only-tested).
+
+## Replaying some days and reading their scores
+Build the server and start it. It prints `ready` once it's listening.
 
     stet build
     tmp/main --feed-port 7001 --client-port 7002 --data data
 
-It prints `ready` once it's listening, on this machine only, and there's no sign-in. Stop it with Ctrl-C or SIGTERM, and do that before you switch to a new build, which won't replay a log that another build left in a crash. **Check the stop's exit code.** 0 means that a later build can open the data. If it couldn't be saved for one, the code is 1, and nothing that was acknowledged is lost: once the disk works and has room, start the same build and stop it again.
-
-This build opens data from before the carry setting with carrying on, data from before the scores on day 1 with nothing counted, and data from before the move limit with a limit of 50 and no moves skipped too. An earlier build can't open any data again once this one has saved it, so keep a copy if you may go back.
-
-A million orders need 128 MB of memory, whatever their prices. The server's limit is `STET_MEMORY`, as in `STET_MEMORY=128M`, or else the container's or the machine's. With less, down to 32M, it keeps running, and an add or a modify that it has no room for gets status 8. Cancels, trades, clears and clients' commands still work. A clear gives the book's memory back at once, but after cancels most of it is only freed by a restart. It loads a saved book even if that's over `STET_MEMORY`, so a container needs room for the whole of it.
-
-This sends three orders, and asks for the prediction:
+Save this as days.py, and run `python3 days.py` in another terminal. It replays three made-up days, and ends each with a clear, which empties the book.
 
 ```python
-import socket, struct
+import json, socket, struct, threading
 
-feed = socket.create_connection(("127.0.0.1", 7001)).makefile("rwb")
-for n, (side, price, quantity) in enumerate([(0, 99, 6), (1, 101, 2), (0, 100, 4)], 1):
-    feed.write(struct.pack(">BQQBII", 1, n, n, side, price, quantity))
-    feed.flush()
-    print(struct.unpack(">BQ", feed.read(9)))  # (0, 1), (0, 2), (0, 3)
+# A message is its kind, and the bytes that follow its sequence number.
+CLEAR = (5, b"")
+BID, ASK = 0, 1
 
-client = socket.create_connection(("127.0.0.1", 7002)).makefile("rw")
-print("prediction", file=client, flush=True)
-print(client.readline())  # {"type":"prediction","sequence":3,"mid":100.5,"next_change":0.00…
+def add(order, side, price, quantity):
+    return 1, struct.pack(">QBII", order, side, price, quantity)
+
+def replay(messages):
+    """Sends from one thread while another reads, and returns once all of them are on disk."""
+    with socket.create_connection(("127.0.0.1", 7001)) as feed, feed.makefile("rb") as acks:
+        feed.sendall(struct.pack(">BQ", 5, 0))  # Number 0 only asks for the last number.
+        _, last = struct.unpack(">BQ", acks.read(9))
+        frames = b"".join(
+            struct.pack(">BQ", kind, number) + rest
+            for number, (kind, rest) in enumerate(messages, last + 1)
+        )
+        threading.Thread(target=feed.sendall, args=[frames]).start()
+        statuses = [struct.unpack(">BQ", acks.read(9))[0] for _ in messages]
+    assert max(statuses) <= 5  # Each was accepted or rejected.
+
+def ask(request):
+    with socket.create_connection(("127.0.0.1", 7002)) as client:
+        client.sendall(request.encode() + b"\n")
+        return json.loads(client.makefile().readline())
+
+def rising_day(price):
+    """One ask, and then ten bids that are each a tick above the last."""
+    return [add(1, ASK, price + 20, 5)] + [add(2 + i, BID, price + i, 5) for i in range(10)]
+
+if __name__ == "__main__":
+    replay([CLEAR])  # End any day that's under way.
+    for price in [100, 110, 120]:
+        day = ask("score")["first_day"]
+        replay(rising_day(price) + [CLEAR])
+        tally = ask(f"score {day}")["training"]
+        print(f"day {day}: {tally['predictions']} predictions, r_squared {tally['r_squared']:.2f}")
 ```
+
+On new data it prints this. An `r_squared` of 0 is no better than predicting that the price won't move, and 1 is perfect, so the model improves each day.
+
+```text
+day 1: 9 predictions, r_squared 0.14
+day 2: 9 predictions, r_squared 0.39
+day 3: 9 predictions, r_squared 0.57
+```
+
+To replay your own days, put their [messages](#the-feed) in place of `rising_day`. Two mistakes are easy to make.
+
+- **Don't close the feed's connection until you've read the last acknowledgment.** Closing sooner resets it, and the rest of the day is lost, with no error on your side. `replay` waits for them all, however long the day is.
+- **To test on a later day, pause before the clear that ends the last training day.** Otherwise that clear may zero the weights. [An example](#training-on-some-days-and-testing-on-another) shows how.
+
+## Running the server
+It listens on this machine only, and there's no sign-in. It keeps its data in the folder that `--data` names, and starts from nothing if that's empty or missing. So once you have data, set `DATA_THERE=1` in its environment. It then refuses such a folder with exit code 2, and creates nothing, so a mistyped path can't pass for a model that has learned nothing.
+
+### Stopping and upgrading
+Stop it with Ctrl-C or SIGTERM, and do that before you switch to a new build, which won't replay a log that another build left in a crash. **Check the stop's exit code.** 0 means that a later build can open the data. If it couldn't be saved for one, the code is 1, and nothing that was acknowledged is lost: once the disk works and has room, start the same build and stop it again.
+
+This build opens the data of every earlier one. Data from before the carry setting opens with carrying on. If it's from before the scores, it's also on day 1 with nothing counted, and if it's from before the move limit, it has a limit of 50 and no moves skipped. An earlier build may not open the data again once this one has saved it, so keep a copy if you may go back.
+
+### Memory
+A million orders need 128 MB of memory, whatever their prices. The server's limit is `STET_MEMORY`, as in `STET_MEMORY=128M`, or else the container's or the machine's. With less, down to 32M, it keeps running, and an add or a modify that it has no room for gets status 8. Cancels, trades, clears and clients' commands still work. A clear gives the book's memory back at once, but after cancels most of it is only freed by a restart. It loads a saved book even if that's over `STET_MEMORY`, so a container needs room for the whole of it.
 
 ## The feed
 Numbers are unsigned and big-endian. A message begins with its kind (1 byte), its sequence number (8) and, unless it's a clear, an order's id (8). A price is in ticks, and a quantity is at least 1.
@@ -53,60 +101,10 @@ Each message gets an acknowledgment, in order: a status (1 byte), and the number
 | 8 | Unavailable, as when the disk is full or memory is short. It may or may not be saved, so send it again. The number is 0 |
 | 9 | Malformed. The number is 0, and the connection closes |
 
-### Streaming a long day
-**Don't close the connection until you've read the last acknowledgment.** Closing sooner resets it, and the rest of the day is lost, with no error on your side. When a feed's connection is reset, or is closed for not reading, the server writes a line on standard error. It says that messages may be lost, and gives the number of the last one that was handled from that connection, if any.
-
-To go at full speed safely, send from one thread while another reads:
-
-```python
-import socket, struct, threading
-
-def stream(messages):
-    """Each message is its kind, and the bytes after its number. Returns their statuses."""
-    with socket.create_connection(("127.0.0.1", 7001)) as feed, feed.makefile("rb") as acks:
-        feed.sendall(struct.pack(">BQ", 5, 0))  # Number 0 only asks for the last number.
-        _, last = struct.unpack(">BQ", acks.read(9))
-        frames = b"".join(
-            struct.pack(">BQ", kind, number) + rest
-            for number, (kind, rest) in enumerate(messages, last + 1)
-        )
-        threading.Thread(target=feed.sendall, args=[frames]).start()
-        return [struct.unpack(">BQ", acks.read(9))[0] for _ in messages]  # Fails if it's cut off.
-
-def order(i):
-    price = 10_001 + i % 1000 if i % 2 else 10_000 - i % 1000
-    return 1, struct.pack(">QBII", i, i % 2, price, 5)
-
-statuses = stream([order(i) for i in range(1, 50_001)])
-assert max(statuses) <= 5  # Each was accepted or rejected, so the whole day is on disk.
-```
+If a feed's connection is reset, which closing it early can do, or if it's closed for not reading, the server writes a line on standard error. It says that messages may be lost, and gives the number of the last one that was handled from that connection, if any.
 
 ### One day after another
-A recorded day ends with orders still resting, so send a clear before the next one. In sequence it's always accepted, even on an empty book or during a pause. It frees every id, and nothing of the day before is carried over but the weights. The two counts stay too, unless you [turn carrying off](#starting-each-day-from-zero), which zeroes them and the weights. The limit and a pause stay as they are. It also ends the day's [score](#scores).
-
-```python
-import socket, struct
-
-CLEAR = (5, b"")
-feed = socket.create_connection(("127.0.0.1", 7001)).makefile("rwb")
-
-def send(number, kind, rest):
-    feed.write(struct.pack(">BQ", kind, number) + rest)
-    feed.flush()
-    return struct.unpack(">BQ", feed.read(9))
-
-def add(order, side, price, quantity):
-    return 1, struct.pack(">QBII", order, side, price, quantity)
-
-monday = [add(1, 0, 99, 5), add(2, 1, 101, 5)]
-tuesday = [add(1, 0, 200, 5), add(2, 1, 204, 5), add(3, 0, 202, 5)]
-
-_, number = send(0, *CLEAR)  # Number 0 is a duplicate, so this only asks for the last number.
-for day in [monday, tuesday]:
-    for message in [CLEAR] + day:
-        number += 1
-        print(send(number, *message))  # Each status is 0.
-```
+A recorded day ends with orders still resting, so send a clear before the next one. In sequence it's always accepted, even on an empty book or during a pause. It frees every id, and nothing of the day before is carried over but the weights. The counts `moves_learned` and `moves_skipped` stay too, unless you [turn carrying off](#starting-each-day-from-zero), which zeroes them and the weights. The limit and a pause stay as they are. It also ends the day's [score](#scores).
 
 ## Clients
 A request is a line of text, and its reply is a line of JSON with its `type` and the `sequence` number that it's as of.
@@ -156,25 +154,10 @@ A figure with nothing to divide by is null.
 ### Training on some days and testing on another
 Replay the training days, **pause before the clear that ends the last of them,** replay the test day, and read its `paused` tally. With [carrying off](#starting-each-day-from-zero), a clear before the pause would zero the weights, and you'd test nothing. This way they're kept under either setting, though with carrying off they come from the last training day alone. Wait for a day's last acknowledgment before you pause, or the pause may overtake it.
 
-This carries on from the example under "One day after another", whose `send`, `add`, `CLEAR` and `number` it uses.
+Run this from the folder that has [days.py](#replaying-some-days-and-reading-their-scores).
 
 ```python
-import json
-
-client = socket.create_connection(("127.0.0.1", 7002)).makefile("rw")
-
-def ask(request):
-    print(request, file=client, flush=True)
-    return json.loads(client.readline())
-
-def replay(messages):
-    global number
-    for message in messages:
-        number += 1
-        assert send(number, *message)[0] <= 5  # It was accepted or rejected.
-
-def rising_day(price):
-    return [add(1, 1, price + 20, 5)] + [add(2 + i, 0, price + i, 5) for i in range(10)]
+from days import CLEAR, ask, replay, rising_day
 
 replay([CLEAR])  # End any day that's under way.
 ask("resume")
@@ -183,9 +166,17 @@ replay(rising_day(100) + [CLEAR] + rising_day(110) + [CLEAR] + rising_day(120))
 
 ask("pause")  # This comes before the third day's clear.
 replay([CLEAR] + rising_day(130) + [CLEAR])
+ask("resume")
 
-print(ask(f"score {first} {first + 2}")["training"])  # {'moves': 27, 'predictions': 27, …
-print(ask(f"score {first + 3}")["paused"])  # {'moves': 9, 'predictions': 9, 'hits': 9, …
+print(f"training: {ask(f'score {first} {first + 2}')['training']['r_squared']:.2f}")
+print(f"test: {ask(f'score {first + 3}')['paused']['r_squared']:.2f}")
+```
+
+On new data it prints the `r_squared` of the three training days together, and then that of the test day.
+
+```text
+training: 0.37
+test: 0.64
 ```
 
 ### Starting each day from zero
@@ -193,21 +184,32 @@ To see whether the earlier days help, replay the same days after `carry off`, an
 
 **A clear during a pause keeps the weights and both counts, even with carrying off,** since the feed never changes the weights during a pause. To start from zero then, send `reset`.
 
-This carries on from the example above.
+This uses days.py too. It sends `reset`, so don't run it on weights that you want to keep.
 
 ```python
+from days import CLEAR, ask, replay, rising_day
+
+replay([CLEAR])
 ask("resume")
-for setting in ["on", "off"]:
+for setting in ["off", "on"]:
     ask(f"carry {setting}")
     ask("reset")
     first = ask("score")["first_day"]
     for price in [100, 110, 120]:
         replay(rising_day(price) + [CLEAR])
-    print(setting, ask(f"score {first} {first + 2}")["training"]["mean_squared_error"])
+    tally = ask(f"score {first} {first + 2}")["training"]
+    print(f"carry {setting}: {tally['r_squared']:.2f}")
+```
+
+It prints the `r_squared` of the same three days under each setting.
+
+```text
+carry off: 0.14
+carry on: 0.37
 ```
 
 ## What's proved
-These rules are proved of the code that handles each message and request. Two things around that code are only tested: carrying requests and replies over the network, and bringing everything back after a restart. The proofs also assume that memory doesn't run out, so what happens when it's short is only tested.
+These rules are proved of the code that handles each message and request, and src/rules.stet has most of them. Two things around that code are only tested: carrying requests and replies over the network, and bringing everything back after a restart. The proofs also assume that memory doesn't run out, so what happens when it's short is only tested.
 
 - **The book.** Every bid is below every ask. An event is rejected exactly when one of statuses 1 to 5 applies, and the reason that it's given is true. It then changes nothing but the sequence number. An accepted add, modify, cancel or trade does what it says to its own order, and touches no other.
 - **The windows.** Each imbalance is the sum of the contributions in its window. Each accepted event other than a clear enters every window, and a full window loses only its oldest. A contribution follows the paper's formula, with an empty side counted as no quantity at the worst price.
@@ -232,9 +234,9 @@ These are proved too.
 Saved data is checked each time it's loaded: its checksums, that the book isn't crossed and repeats no id, that each window is within its length and adds up, that the right number of days is kept, and that the scores count no more predictions than there were messages. If it fails, the server exits with code 4. But after a crash, a log that has lost its end passes these checks, and the server starts without the events and the clients' commands that were in that part. So stop the server before you copy its data.
 
 ## What's only tested
-- Restarts, after simulated kills, power cuts and disk faults, and a real kill with a full book. That includes keeping clears, limits, the carry setting and scores. So are the refusal of damaged data, opening an earlier build's, and that a stop exits with 0 only if another build can open the data.
+- Restarts, after simulated kills, power cuts and disk faults, and a real kill with a full book. That includes keeping clears, limits, the carry setting and scores. So are the refusal of damaged or missing data, opening an earlier build's, and that a stop exits with 0 only if another build can open the data.
 - That a million orders fit in 128 MB, and don't kill the server at any limit from 32M up, and that a shortage refuses only adds and modifies. test/memory.py tries a few limits, and slow/any_memory.py draws many.
 - The features, the weights and a score's three figures, against a plain version of the server, through pauses, resets, new limits, carrying on and off, stub quotes and clears. So is that with carrying off a day is learned and scored as on a new server, that the mean squared error is never negative, and that an ended day's figures keep every digit.
 - All that's between the sockets and the engine: passing requests to it and its replies back, what a client's words mean, the status numbers and the JSON, the default depth, timeouts, quotas, peers that read slowly and the warning of lost messages.
-- The Python examples on this page.
+- The Python examples on this page, and what they print.
 - That the windows' lengths are 10, 100 and 1,000.
